@@ -1,0 +1,18 @@
+# Notes
+
+## Open questions about the spec
+- **Which services?** The spec names none and gives no formats. The program reads two JSON formats
+  of its own, so a real feed needs an adapter.
+- **When does a carriage open its doors beside the platform?** Here, only if its whole length is
+  beside it. One that overhangs a little is left out, even if its doors would just fit.
+- **Do the services disagree if their revisions match but their units don't add up?** Here they do,
+  so that also leads to a reread, and then to advice without positions.
+
+## Rules that must always hold
+1. I'm never sent to a carriage that doesn't reach my destination.
+2. I'm never sent to a carriage that I can't get into here, or whose doors don't open beside the
+   platform there. Every other carriage that gets there is offered.
+3. A reversal exactly reverses the order of the carriages.
+4. A split or a coupling never loses, repeats or shuffles a carriage.
+5. If I'm told to stand in a zone, with no warning, every carriage in that zone is right for me.
+6. While the two services disagree, I'm given no positions, and I'm told so.
