@@ -1,0 +1,48 @@
+import ./samples { call, northbound, part, plan_of, whole }
+
+fn from(stop: Size, departure: Size) -> Source? { Source { stop, departure } }
+
+test "each arrival is linked to the departure that it comes from" {
+  expect plan_of(northbound()).stops.map(stop => stop.sources) == [
+    [none],
+    [none],
+    [from(0, 0), from(1, 0)],
+    [from(2, 0)],
+    [from(3, 0)],
+    [from(4, 0)],
+    [from(4, 1)],
+  ]
+}
+
+test "a train can't be in two places" {
+  start = call("Utrecht", [1], [whole(1)])
+  end = call("Zwolle", [1], [])
+  expect plan_of([start, end, end]) fails Flaw.arrives_from_nowhere(1)
+  expect plan_of([start, call("Zwolle", [1, 1], [])]) fails Flaw.arrives_from_nowhere(1)
+  expect plan_of([call("Utrecht", [1], [part(1, 1), part(1, 1)]), end]) fails Flaw.departs_twice(1)
+}
+
+test "a plan that's cut short or out of order is refused" {
+  var calls = northbound()
+  expect plan_of(calls[..6]) fails Flaw.never_arrives(1)
+  calls.swap(4, 5)
+  expect plan_of(calls) fails Flaw.never_arrives(3)
+}
+
+fn read_call(members: Str) -> Call? {
+  place = `"station": "ZL", "name": "Zwolle", "time": "11:40", "front_cm": -5, "facing": "end"`
+  platform = `"platform": {"name": "5a", "length_cm": 100}`
+  json.try_decode<Call>("\{{place}, {platform}, {members}}")
+}
+
+test "a call needs a train, and a split needs every part's size" {
+  arrives = `"arrives": [{"train": 1}], `
+  expect read_call(`"arrives": []`) is none
+  expect read_call(arrives + `"departs": [{"train": 1}]`) is not none
+  expect read_call(arrives + `"departs": [{"train": 1, "units": 1}, {"units": 2}]`) is not none
+  expect read_call(arrives + `"departs": [{"train": 1, "units": 1}, {"train": 2}]`) is none
+  expect read_call(arrives + `"departs": [{"train": 1, "units": 0}]`) is none
+}
+
+expect is_time(each("00:00", "23:59"))
+expect not is_time(each("", "9:45", "24:00", "10:60", "+1:00", "10:00:00"))

@@ -1,0 +1,46 @@
+// Journeys for the tests to share.
+import ./plan { Arrival, Call, Departure, Listing, Plan }
+import ./platform { Platform, Zone }
+
+// A 200 m platform with the zones A to D, of 50 m each.
+pub fn long_platform() -> Platform {
+  zones = List.filled_by(4, at => {
+    Zone { letter: "ABCD"[at..at + 1], from: u32(at * 5000), to: u32(at * 5000 + 5000) }
+  })
+
+  Platform { name: "1", length: 20_000, zones }
+}
+
+// The train stops with its front at the start of a long platform.
+pub fn call(name: Str, arrives: [u32], departs: [Departure]) -> Call {
+  Call {
+    station: name.first_bytes(2).upper_ascii(),
+    name,
+    time: "10:00",
+    platform: long_platform(),
+    front: 0,
+    facing: :start,
+    arrives: arrives.map(train => Arrival { train }),
+    departs,
+  }
+}
+
+pub fn whole(train: u32) -> Departure { Departure { train, units: none } }
+
+pub fn part(train: u32?, units: plan.UnitCount) -> Departure { Departure { train, units } }
+
+pub fn plan_of(calls: [Call]) -> Plan { plan.link(Listing { train: 1, revision: 7, calls }) }
+
+// Train 2 joins the rear of train 1 at Gouda. They reverse at Utrecht and divide at Zwolle, where
+// the front goes on as train 3.
+pub fn northbound() -> List<Call> {
+  [
+    call("Rotterdam", [1], [whole(1)]),
+    call("Den Haag", [2], [whole(2)]),
+    call("Gouda", [1, 2], [whole(1)]),
+    call("Utrecht", [1], [Departure { ..whole(1), reverses: true }]),
+    call("Zwolle", [1], [part(3, 1), part(1, 1)]),
+    call("Leeuwarden", [3], []),
+    call("Groningen", [1], []),
+  ]
+}
