@@ -1,4 +1,5 @@
 // Journeys for the tests to share.
+import ./composition { Composition, ListedCarriage, ListedTrain, ListedUnit }
 import ./plan { Arrival, Call, Departure, Listing, Plan }
 import ./platform { Platform, Zone }
 
@@ -43,4 +44,16 @@ pub fn northbound() -> List<Call> {
     call("Leeuwarden", [3], []),
     call("Groningen", [1], []),
   ]
+}
+
+// Its carriages are 25 m long, and numbered from 1 at the front.
+pub fn unit(number: u32, size: Size) -> ListedUnit {
+  carriages = List.filled_by(size, at => ListedCarriage { number: u32(at + 1), length: 2500 })
+  ListedUnit { number, carriages }
+}
+
+// The units of trains 1, 2 and so on.
+pub fn composition_of(trains: [List<ListedUnit>], revision: Int = 7) -> Composition {
+  starts = List.filled_by(trains.size, at => ListedTrain { train: u32(at + 1), units: trains[at] })
+  composition.gather(composition.Listing { train: 1, revision, starts })
 }
