@@ -18,12 +18,17 @@ pub fn carriages(units: [Unit]) -> List<Carriage> {
   units.flat_map(unit => unit.carriages)
 }
 
+// The carriages are in exactly the opposite order, and each is still in its own unit.
+pub spec fn is_reversal(after: [Unit], before: [Unit]) -> Bool {
+  order(after) == order(before).reversed()
+    and after.size == before.size
+    and every at, unit in after {
+      unit.carriages == before[before.size - 1 - at].carriages.reversed()
+    }
+}
+
 pub fn reversed(units: [Unit]) -> List<Unit> {
-  claim order(result) == order(units).reversed()
-  claim result.size == units.size
-  claim every at, unit in result {
-    unit.carriages == units[units.size - 1 - at].carriages.reversed()
-  }
+  claim is_reversal(result, units)
 
   var turned = List<Unit>()
   for at, unit in reverse units {

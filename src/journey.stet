@@ -1,0 +1,144 @@
+// Joins a plan to a composition, by following the units from each stop to the next.
+import ./composition { Composition }
+import ./plan { Call, Plan, Stop }
+import ./platform { Spot }
+import ./train { Unit }
+
+// The train at one stop, as the parts that arrive and as the parts that depart. Both go from the
+// front to the rear as it stands, so a reversal only shows at the next stop.
+pub data Stand { arriving: List<List<Unit>>, departing: List<List<Unit>> }
+
+// Positions can only be had from a Journey, and there's none unless the two services agree.
+pub type Journey {
+  pub readonly plan: Plan,
+  pub readonly composition: Composition,
+  pub readonly stands: List<Stand>,
+}
+  claim @plan.revision == @composition.revision
+  claim @stands.size == @plan.stops.size and every at, stand in @stands {
+    is_brought(stand.arriving, @plan.stops[at], @plan.stops, @stands[..at], @composition)
+      and is_divided(stand, @plan.stops[at].call)
+  }
+
+// Each part arrives with the units that it started or last departed with. Reversing as it departs
+// turns them, and so does coming in opposite.
+spec fn is_brought(
+  parts: [List<Unit>],
+  stop: Stop,
+  stops: [Stop],
+  earlier: [Stand],
+  listed: Composition,
+) -> Bool {
+  parts.size == stop.call.arrives.size == stop.sources.size and every at, part in parts {
+    arrival = stop.call.arrives[at]
+    match stop.sources[at] {
+      none => listed.starts.get(arrival.train) is some(units)
+        and is_same_or_turned(part, units, arrival.is_opposite)
+      some(source) => stops.get(source.stop)?.call.departs.get(source.departure) is some(departure)
+        and earlier.get(source.stop)?.departing.get(source.departure) is some(units)
+        and is_same_or_turned(part, units, departure.reverses != arrival.is_opposite)
+    }
+  }
+}
+
+spec fn is_same_or_turned(after: [Unit], before: [Unit], is_turned: Bool) -> Bool {
+  if is_turned { train.is_reversal(after, before) } else { after == before }
+}
+
+// Unless the train ends here, the units depart in the order they arrived, and in the plan's
+// numbers.
+spec fn is_divided(stand: Stand, call: Call) -> Bool {
+  stand.departing.size == call.departs.size
+    and (call.departs.size == 0
+      or stand.departing.flat_map(part => part) == stand.arriving.flat_map(part => part))
+    and every at, part in stand.departing {
+      if call.departs[at].units is some(count) { part.size == count }
+    }
+}
+
+pub type Disagreement =
+  | revisions(plan: Int, composition: Int)
+  | no_units(train: u32)
+  | unplanned(train: u32)
+  | wrong_count(station: Text)
+
+pub fn follow(take plan: Plan, take listed: Composition) -> Journey {
+  claim if succeeds {
+    identical(result.plan, plan) and identical(result.composition, listed)
+  }
+
+  if plan.revision != listed.revision {
+    fail Disagreement.revisions(plan: plan.revision, composition: listed.revision)
+  }
+
+  if unplanned_train(plan, listed) is some(number) { fail Disagreement.unplanned(train: number) }
+
+  var stands = List<Stand>()
+  for done, stop in plan.stops {
+    invariant stands.size == done and every at, stand in stands {
+      is_brought(stand.arriving, plan.stops[at], plan.stops, stands[..at], listed)
+        and is_divided(stand, plan.stops[at].call)
+    }
+
+    stands.push(divide(bring(stop, plan.stops, stands, listed), stop.call))
+  }
+
+  Journey { plan, composition: listed, stands }
+}
+
+// A train that has units but doesn't start anywhere points to a coupling that the plan lacks.
+fn unplanned_train(plan: Plan, listed: Composition) -> u32? {
+  var starting = Set<u32>()
+  for stop in plan.stops {
+    for at, source in stop.sources {
+      if source is none { starting.add(stop.call.arrives[at].train) }
+    }
+  }
+
+  listed.starts.keys().first_where(number => not starting.has(number))
+}
+
+fn bring(stop: Stop, stops: [Stop], earlier: [Stand], listed: Composition) -> List<List<Unit>> {
+  require stop.sources.size == stop.call.arrives.size
+  claim if succeeds { is_brought(result, stop, stops, earlier, listed) }
+
+  var parts = List<List<Unit>>()
+  for at, arrival in stop.call.arrives {
+    parts.push(match stop.sources[at] {
+      none => {
+        units =
+          listed.starts.get(arrival.train) else fail Disagreement.no_units(train: arrival.train)
+        turned_if(arrival.is_opposite, units)
+      }
+      some(source) => {
+        reverses = stops[source.stop].call.departs[source.departure].reverses
+        turned_if(reverses != arrival.is_opposite, earlier[source.stop].departing[source.departure])
+      }
+    })
+  }
+
+  parts
+}
+
+fn turned_if(is_turned: Bool, units: [Unit]) -> List<Unit> {
+  claim is_same_or_turned(result, units, is_turned)
+
+  if is_turned { train.reversed(units) } else { copy units }
+}
+
+fn divide(take arriving: List<List<Unit>>, call: Call) -> Stand {
+  claim if succeeds { result.arriving == arriving and is_divided(result, call) }
+
+  if call.departs.is_empty() { return Stand { arriving, departing: [] } }
+
+  units = train.coupled(arriving)
+  sizes = call.departs.map(part => part.units else u32(units.size))
+  departing = train.split(units, sizes) else fail Disagreement.wrong_count(station: call.name)
+  Stand { arriving, departing }
+}
+
+// Where each carriage stands at a stop, from the front to the rear.
+pub fn Journey.spots(self, stop: Size) -> List<Spot> {
+  call = @plan.stops[stop].call
+  platform.lay(train.carriages(train.coupled(@stands[stop].arriving)), call.front, call.facing)
+}
