@@ -1,0 +1,43 @@
+import ./samples { call, northbound, part, plan_of, whole }
+
+test "a station is found by its code or its name, in any case" {
+  expect boarding_stop(plan_of(northbound()), 1, each("UT", "ut", "utrecht "), none) == 3
+}
+
+test "either train's number will do where they join or divide" {
+  plan = plan_of(northbound())
+  expect boarding_stop(plan, each(1, 2), "Gouda", none) == 2
+  expect boarding_stop(plan, each(1, 3), "Zwolle", none) == 4
+}
+
+test "a train can't be boarded where it doesn't call, ends or keeps its doors shut" {
+  var calls = northbound()
+  calls[3].doors_open = false
+  plan = plan_of(calls)
+  expect boarding_stop(plan, 1, each("Den Haag", "Breda", ""), none) fails NoBoarding.no_call
+  expect boarding_stop(plan, 1, "Groningen", none) fails NoBoarding.ends_here
+  expect boarding_stop(plan, 1, "Utrecht", none) fails NoBoarding.doors_shut
+
+  stabled = plan_of([call("Breda", [1], [part(none, 1)])])
+  expect boarding_stop(stabled, 1, "Breda", none) fails NoBoarding.ends_here
+}
+
+test "a train that leaves a station twice needs a time" {
+  plan = plan_of([
+    call("Gouda", [1], [whole(1)]),
+    call("Alphen", [1], [whole(1)]),
+    Call { ..call("Gouda", [1], [whole(1)]), time: "10:40" },
+    call("Woerden", [1], []),
+  ])
+  expect boarding_stop(plan, 1, "Gouda", none) fails NoBoarding.several(times: ["10:00", "10:40"])
+  expect boarding_stop(plan, 1, "Gouda", "10:00") == 0
+  expect boarding_stop(plan, 1, "Gouda", "10:40") == 2
+  expect boarding_stop(plan, 1, "Gouda", "10:41") fails NoBoarding.no_call
+}
+
+test "the destinations are on every branch ahead, and not on one that joins" {
+  plan = plan_of(northbound())
+  expect destinations(plan, each(0, 1)) == [2, 3, 4, 5, 6]
+  expect destinations(plan, 4) == [5, 6]
+  expect destinations(plan, 5) == []
+}
