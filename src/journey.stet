@@ -139,6 +139,14 @@ fn divide(take arriving: List<List<Unit>>, call: Call) -> Stand {
 
 // Where each carriage stands at a stop, from the front to the rear.
 pub fn Journey.spots(self, stop: Size) -> List<Spot> {
+  require stop < @stands.size
+  claim platform.is_laid(
+    result,
+    train.order(@stands[stop].arriving.flat_map(part => part)),
+    @plan.stops[stop].call.front,
+    @plan.stops[stop].call.facing,
+  )
+
   call = @plan.stops[stop].call
   platform.lay(train.carriages(train.coupled(@stands[stop].arriving)), call.front, call.facing)
 }

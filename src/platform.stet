@@ -32,17 +32,19 @@ Facing is Json
 // Where one carriage stands. It may be past either end of the platform.
 pub data Spot { carriage: Carriage, from: Int, to: Int }
 
+// Each carriage is as far behind the front as those ahead of it are long.
+pub spec fn is_laid(spots: [Spot], carriages: [Carriage], front: Int, facing: Facing) -> Bool {
+  spots.size == carriages.size and every at, spot in spots {
+    ahead = carriages[..at].sum(carriage => carriage.length)
+    spot.carriage == carriages[at]
+      and spot.to - spot.from == carriages[at].length
+      and if facing is :start { spot.from == front + ahead } else { spot.to == front - ahead }
+  }
+}
+
 // Lays out the carriages, which go from front to rear, behind a front that stops at `front`.
 pub fn lay(carriages: [Carriage], front: i32, facing: Facing) -> List<Spot> {
-  claim result.size == carriages.size
-  claim every at, spot in result {
-    spot.carriage == carriages[at] and spot.to - spot.from == carriages[at].length
-  }
-
-  claim every at, spot in result {
-    ahead = carriages[..at].sum(carriage => carriage.length)
-    if facing is :start { spot.from == front + ahead } else { spot.to == front - ahead }
-  }
+  claim is_laid(result, carriages, front, facing)
 
   var spots = List<Spot>(), ahead = 0
   for carriage in carriages {

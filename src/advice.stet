@@ -1,0 +1,77 @@
+// Which carriages to board for a destination, and where to stand for them.
+import ./journey { Journey }
+import ./plan { Call }
+import ./platform { Spot, Zone }
+import ./train { CarriageId }
+
+// If the zones are shared, a carriage that's wrong for the destination reaches into each of them.
+pub data Standing { zones: List<Zone>, is_shared: Bool }
+
+// `spots` are the carriages to board, as they stand at the boarding stop.
+pub data Advice { spots: List<Spot>, standing: Standing }
+
+pub fn advise(journey: Journey, start: Size, end: Size) -> Advice {
+  require start < end < journey.plan.stops.size
+  spec here = journey.plan.stops[start].call
+  spec there = journey.plan.stops[end].call
+
+  // A carriage is offered if, and only if, it can be boarded here and left there.
+  claim every spot in result.spots { journey.spots(start).has(spot) }
+  claim every spot in journey.spots(start) {
+    result.spots.has(spot)
+      == (lets_through(spot, here) and any later in journey.spots(end) {
+        later.carriage.id == spot.carriage.id and lets_through(later, there)
+      })
+  }
+
+  // Whoever stands in a zone that isn't shared can't step into a wrong carriage.
+  claim if not result.standing.is_shared {
+    every zone in result.standing.zones {
+      every spot in journey.spots(start) {
+        result.spots.has(spot) or spot.to <= zone.from or zone.to <= spot.from
+      }
+    }
+  }
+
+  boarding = journey.plan.stops[start].call
+  alighting = journey.plan.stops[end].call
+  exits =
+    Set.of(journey.spots(end).filter(spot => opens(spot, alighting)).map(spot => spot.carriage.id))
+
+  spots = journey.spots(start)
+  right = spots.filter(spot => is_right(spot, boarding, exits))
+  wrong = spots.filter(spot => not is_right(spot, boarding, exits))
+  Advice { spots: right, standing: where_to_stand(boarding.platform.zones, right, wrong) }
+}
+
+// Wherever its doors are, they open, and there's platform outside them.
+spec fn lets_through(spot: Spot, call: Call) -> Bool {
+  call.doors_open
+    and not spot.carriage.is_closed
+    and spot.from >= 0
+    and spot.to <= call.platform.length
+}
+
+fn opens(spot: Spot, call: Call) -> Bool {
+  call.doors_open and not spot.carriage.is_closed and spot.is_beside(call.platform)
+}
+
+fn is_right(spot: Spot, boarding: Call, exits: Set<CarriageId>) -> Bool {
+  opens(spot, boarding) and exits.has(spot.carriage.id)
+}
+
+// A carriage belongs to the zone that has its middle. Zones that a wrong carriage reaches into are
+// only named if there are no others.
+fn where_to_stand(zones: [Zone], right: [Spot], wrong: [Spot]) -> Standing {
+  claim every zone in result.zones {
+    zones.has(zone) and any spot in right { spot.is_centred_in(zone) }
+  }
+
+  useful = zones.filter(zone => right.any(spot => spot.is_centred_in(zone)))
+  clear = useful.filter(zone => not wrong.any(spot => spot.reaches_into(zone)))
+  if clear.is_empty() and not useful.is_empty() {
+    return Standing { zones: useful, is_shared: true }
+  }
+
+  Standing { zones: clear, is_shared: false }
+}
