@@ -75,3 +75,16 @@ fn where_to_stand(zones: [Zone], right: [Spot], wrong: [Spot]) -> Standing {
 
   Standing { zones: clear, is_shared: false }
 }
+
+// What keeps a passenger from some or all of the carriages, because of the destination itself.
+pub type Obstacle = doors_shut | out_of_reach | short_platform
+
+pub fn obstacle(journey: Journey, start: Size, end: Size) -> Obstacle? {
+  there = journey.plan.stops[end].call
+  if not there.doors_open { return :doors_shut }
+
+  from_here = Set.of(journey.spots(start).map(spot => spot.carriage.id))
+  arrived = journey.spots(end).filter(spot => from_here.has(spot.carriage.id))
+  if arrived.is_empty() { return :out_of_reach }
+  if arrived.all(spot => spot.is_beside(there.platform)) { none } else { :short_platform }
+}

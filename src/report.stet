@@ -1,0 +1,126 @@
+// The text that a passenger reads.
+import printf
+import unicode
+import ./advice { Advice, Obstacle, Standing }
+import ./diagram
+import ./journey { Journey }
+import ./plan { Call, Plan }
+import ./platform { Spot }
+import ./trip
+
+pub fn with_positions(journey: Journey, train: u32, start: Size) -> Text {
+  plan = journey.plan
+  ends = trip.destinations(plan, start)
+  spots = journey.spots(start)
+
+  var rows: List<List<Text>> = [["To", "Time", "Zone", "Board"]], has_shared_zone = false
+  for end in ends {
+    call = plan.stops[end].call
+    advised = advice.advise(journey, start, end)
+    board = what_to_board(advised, advice.obstacle(journey, start, end), spots)
+    rows.push([call.name, call.time, zone_letters(advised.standing), board])
+    if advised.standing.is_shared { has_shared_zone = true }
+  }
+
+  var legend = List<Text>()
+  if has_shared_zone {
+    legend.push("* A wrong carriage stops in this zone too, so check the numbers as you board.")
+  }
+
+  if spots.any(spot => spot.carriage.is_closed) { legend.push("A carriage marked x is closed.") }
+
+  paragraphs([
+    lines([heading(plan.stops[start].call, train)]),
+    diagram.draw(journey, start),
+    lines(unit_endings(journey, start, ends) + changes(plan, start, ends)),
+    unicode.format_table(rows, []),
+    lines(legend),
+  ])
+}
+
+fn paragraphs(texts: [Text]) -> Text { texts.filter(text => not text.is_empty()).join("\n") }
+
+// The names in these come from another server, and mustn't be able to control the terminal.
+fn lines(sentences: [Text]) -> Text {
+  sentences.map(sentence => printf.replace_control_chars(sentence) + "\n").join("")
+}
+
+fn heading(call: Call, train: u32) -> Text {
+  "Train {train} at {call.name}, {call.time}, platform {call.platform.name}"
+}
+
+// How far each unit goes, in the diagram's order.
+fn unit_endings(journey: Journey, start: Size, ends: [Size]) -> List<Text> {
+  var last_station = Map<u32, Text>()
+  for end in ends {
+    call = journey.plan.stops[end].call
+    if not call.doors_open { continue }
+    for spot in journey.spots(end) { last_station[spot.carriage.id.unit] = call.name }
+  }
+
+  by_unit(journey.spots(start)).map((unit, _) => match last_station.get(unit) {
+    some(name) => "Unit {unit} runs as far as {name}."
+    none => "Unit {unit} takes no passengers from here."
+  })
+}
+
+// What happens to the train here and further on.
+fn changes(plan: Plan, start: Size, ends: [Size]) -> List<Text> {
+  var sentences = List<Text>()
+  for stop in [start] + ends {
+    call = plan.stops[stop].call
+    place = if stop == start { "here" } else { "at {call.name}" }
+    if call.arrives.size > 1 {
+      trains = call.arrives.map(part => part.train).sorted().map(train => "{train}")
+      sentences.push("Trains {trains.join(" and ")} are coupled {place}.")
+    }
+
+    if call.departs.size > 1 { sentences.push("The train divides {place}.") }
+    for train in call.departs
+        .filter(part => part.reverses)
+        .filter_map(part => part.train)
+        .sorted() {
+      sentences.push("Train {train} reverses {place}.")
+    }
+  }
+
+  sentences
+}
+
+fn zone_letters(standing: Standing) -> Text {
+  if standing.zones.is_empty() { return "-" }
+  standing.zones
+    .map(zone => if standing.is_shared { "{zone.letter}*" } else { zone.letter })
+    .join(" ")
+}
+
+fn what_to_board(advised: Advice, obstacle: Obstacle?, whole_train: [Spot]) -> Text {
+  if advised.spots.is_empty() {
+    return match obstacle {
+      some(:doors_shut) => "none: the doors stay shut there"
+      some(:out_of_reach) => "none: no carriage from here goes there"
+      some(:short_platform) | none => "none: no open carriage is beside both platforms"
+    }
+  }
+
+  if advised.spots.size == whole_train.size { return "any carriage" }
+
+  whole_units = by_unit(whole_train)
+  units = by_unit(advised.spots).map((unit, numbers) => {
+    if numbers.size == whole_units[unit].size { return "unit {unit}" }
+    noun = if numbers.size == 1 { "carriage" } else { "carriages" }
+    "unit {unit} {noun} {numbers.join(", ")}"
+  })
+
+  units.join("; ") + if obstacle is some(:short_platform) { " (short platform)" } else { "" }
+}
+
+// The carriages' numbers under their unit's, in the diagram's order.
+fn by_unit(spots: [Spot]) -> Map<u32, List<Text>> {
+  var units = Map<u32, List<Text>>()
+  for spot in spots.sorted_by(each => each.from) {
+    units.get_or_insert(spot.carriage.id.unit, []).push("{spot.carriage.id.number}")
+  }
+
+  units
+}
