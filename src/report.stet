@@ -3,7 +3,7 @@ import printf
 import unicode
 import ./advice { Advice, Obstacle, Standing }
 import ./diagram
-import ./journey { Journey }
+import ./journey { Disagreement, Journey }
 import ./plan { Call, Plan }
 import ./platform { Spot }
 import ./trip
@@ -36,6 +36,58 @@ pub fn with_positions(journey: Journey, train: u32, start: Size) -> Text {
     unicode.format_table(rows, []),
     lines(legend),
   ])
+}
+
+// This is never given the units, and names no carriage, zone or end of the train. With no
+// disagreement, it's because there was no composition to be had.
+pub fn without_positions(plan: Plan, train: u32, start: Size, disagreement: Disagreement?) -> Text {
+  ends = trip.destinations(plan, start)
+  splits = trip.last_splits(plan, start)
+
+  var rows: List<List<Text>> = [["To", "Time", "Advice"]]
+  for end in ends {
+    call = plan.stops[end].call
+    hint = if not call.doors_open {
+      "the doors stay shut there"
+    } else if splits.get(end) is some(split) {
+      "ask which part goes there: the train divides at {plan.stops[split].call.name}"
+    } else {
+      "the train doesn't divide on the way"
+    }
+
+    rows.push([call.name, call.time, hint])
+  }
+
+  paragraphs([
+    lines([heading(plan.stops[start].call, train)]),
+    lines(apology(disagreement)),
+    lines(changes(plan, start, ends)),
+    unicode.format_table(rows, []),
+  ])
+}
+
+fn apology(disagreement: Disagreement?) -> List<Text> {
+  caution = "Check the signs or ask staff, and ask too whether your platform is short."
+  found = disagreement else return [
+    "No positions are given, because the train's composition isn't available.",
+    caution,
+  ]
+
+  detail = match found {
+    :revisions(planned, composed) =>
+      "The plan is at revision {planned}, and the composition at {composed}."
+    :no_units(train) => "The composition has no units for train {train}."
+    :unplanned(train) =>
+      "The composition has units for train {train}, which the plan doesn't start."
+    :wrong_count(station) => "They have different numbers of units at {station}."
+  }
+
+  [
+    "No positions are given, because the plan and the composition disagree.",
+    detail,
+    "The stops below may be out of date.",
+    caution,
+  ]
 }
 
 fn paragraphs(texts: [Text]) -> Text { texts.filter(text => not text.is_empty()).join("\n") }

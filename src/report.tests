@@ -69,3 +69,40 @@ test "a station's name can't control the terminal or add a line" {
   text = reported(calls, [[unit(40, 2)]], 0)
   expect not text.contains("\u{1b}") and not text.contains("\nforged")
 }
+
+test "without positions, it says why, and still warns of a split" {
+  var calls = northbound()
+  calls[3].doors_open = false
+  expect without_positions(plan_of(calls), 1, 2, :revisions(plan: 7, composition: 8)) == """
+    Train 1 at Gouda, 10:00, platform 1
+
+    No positions are given, because the plan and the composition disagree.
+    The plan is at revision 7, and the composition at 8.
+    The stops below may be out of date.
+    Check the signs or ask staff, and ask too whether your platform is short.
+
+    Trains 1 and 2 are coupled here.
+    Train 1 reverses at Utrecht.
+    The train divides at Zwolle.
+
+    To          Time   Advice
+    Utrecht     10:00  the doors stay shut there
+    Zwolle      10:00  the train doesn't divide on the way
+    Leeuwarden  10:00  ask which part goes there: the train divides at Zwolle
+    Groningen   10:00  ask which part goes there: the train divides at Zwolle
+
+    """
+}
+
+test "every reason for having no positions is given" {
+  cases: List<(Disagreement?, Text)> = [
+    (none, "composition isn't available"),
+    (:no_units(train: 2), "no units for train 2"),
+    (:unplanned(train: 9), "units for train 9, which the plan doesn't start"),
+    (:wrong_count(station: "Zwolle"), "different numbers of units at Zwolle"),
+  ]
+  for (disagreement, reason) in cases {
+    text = without_positions(plan_of(northbound()), 1, 2, disagreement)
+    expect text.contains("No positions are given") and text.contains(reason)
+  }
+}

@@ -50,3 +50,19 @@ pub fn destinations(plan: Plan, start: Size) -> List<Size> {
 
   later
 }
+
+// For each destination that the train divides on its way to, the last stop where it does.
+pub fn last_splits(plan: Plan, start: Size) -> Map<Size, Size> {
+  var splits = Map<Size, Size>(), reached = Set.of([start])
+  for end in destinations(plan, start) {
+    sources = plan.stops[end].sources.filter_map(link => link?.stop).filter(at => reached.has(at))
+    before = sources.filter_map(at => {
+      if plan.stops[at].call.departs.size > 1 { at } else { splits.get(at) }
+    })
+
+    if before.max() is some(split) { splits[end] = split }
+    reached.add(end)
+  }
+
+  splits
+}

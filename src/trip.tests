@@ -41,3 +41,17 @@ test "the destinations are on every branch ahead, and not on one that joins" {
   expect destinations(plan, 4) == [5, 6]
   expect destinations(plan, 5) == []
 }
+
+test "only a split between here and there counts" {
+  plan = plan_of([
+    call("Weert", [1], [part(1, 2), part(2, 1)]),
+    call("Roermond", [1], [whole(1)]),
+    call("Venlo", [2], [whole(2)]),
+    call("Sittard", [1, 2], [whole(1)]),
+    call("Beek", [1], [part(1, 1), part(3, 2)]),
+    call("Maastricht", [1], []),
+    call("Heerlen", [3], []),
+  ])
+  expect last_splits(plan, 0).values() == [0, 0, 0, 0, 4, 4]
+  expect last_splits(plan, 1).keys() == [5, 6]
+}
