@@ -1,0 +1,141 @@
+// These tests run the real main against two fake services, on a simulated network and clock.
+import json
+import server/scenarios {
+  Behavior, CommandResult, FakeResponse, PeerRequest, Peers, checkpoint, peer_address, run_command,
+  set_peer, set_peer_behavior,
+}
+import ./composition { ListedTrain }
+import ./samples { northbound, unit }
+
+with scenarios
+
+// ## The fake services
+
+shared type Railway {}
+
+Railway is Peers {
+  fn respond(edit self, request: PeerRequest) -> FakeResponse {
+    expect request.header("cache-control") == "no-cache"
+    match request.route {
+      ["GET", "plans", "1"] if request.peer == "planner" => FakeResponse { body: plan_json(7) }
+      ["GET", "compositions", "1"] if request.peer == "depot" => {
+        FakeResponse { body: composition_json(7) }
+      }
+      else => FakeResponse { status: 404 }
+    }
+  }
+}
+
+with Peers = Railway {}
+
+fn plan_json(revision: Int) -> Text {
+  json.encode(plan.Listing { train: 1, revision, calls: northbound() })
+}
+
+// Each revision has other units, so the advice shows which one it came from.
+fn composition_json(revision: Int) -> Text {
+  starts: List<ListedTrain> = [
+    ListedTrain { train: 1, units: [unit(u32(400 + revision), 2)] },
+    ListedTrain { train: 2, units: [unit(u32(500 + revision), 4)] },
+  ]
+  json.encode(composition.Listing { train: 1, revision, starts })
+}
+
+fn with_services(scene: fn()) {
+  variables: [Str] = [
+    "PLANS_URL={peer_address("planner")}",
+    "COMPOSITIONS_URL={peer_address("depot")}",
+  ]
+  scenarios.run(main, autostart: false, settings: variables, scene)
+}
+
+fn has_positions(run: CommandResult, revision: Int) -> Bool {
+  run.exit_code == 0
+    and run.stdout.contains("Leeuwarden  10:00  B C    unit {500 + revision}\n")
+    and run.stdout.contains("Groningen   10:00  A      unit {400 + revision}\n")
+}
+
+fn lacks_positions(run: CommandResult) -> Bool {
+  run.exit_code == 4
+    and run.stdout.contains("No positions are given")
+    and run.stdout.contains("Groningen")
+    and not ["Zone", "Carriage", "Unit", "40", "50"].any(word => run.stdout.contains(word))
+}
+
+fn refused(exit_code: u8, message: Str) -> CommandResult {
+  CommandResult { exit_code, stderr: "which-carriage: {message}\n" }
+}
+
+// ## Tests
+
+test "when the services agree, each is asked once" {
+  with_services(() => {
+    since = checkpoint()
+    run = run_command("1 gouda")
+    expect has_positions(run, 7) and run.stderr == ""
+    expect since.outgoing_calls("GET").size == 2
+  })
+}
+
+test "a departure that doesn't exist is refused" {
+  with_services(() => {
+    expect run_command("9 Gouda") == refused(1, "there's no plan for train 9")
+    expect run_command("1 Breda") == refused(1, "train 1 doesn't call at Breda")
+    expect run_command("1 Groningen") == refused(1, "train 1 ends at Groningen")
+    expect run_command("1 GO --at 11:00") == refused(1, "train 1 doesn't call at GO at 11:00")
+  })
+}
+
+test "a wrong command line or a missing setting exits with 2" {
+  with_services(() => {
+    expect run_command(each("", "1", "../1 Gouda", "1 Gouda --at noon")).exit_code == 2
+  })
+}
+
+test "it says which setting is missing" {
+  scenarios.run(main, autostart: false, () => {
+    expect run_command("1 Gouda") == refused(2, "PLANS_URL isn't set")
+  })
+}
+
+test "a planner that keeps failing is tried three times" {
+  with_services(() => {
+    set_peer("planner", :status(each(500, 503)))
+    since = checkpoint()
+    run = run_command("1 Gouda")
+    expect run.exit_code == 3 and run.stdout == "" and run.stderr.contains("can't get the plan")
+    expect since.outgoing_calls("GET /plans").size == 3
+  })
+}
+
+test "a plan that's damaged, impossible or for another train isn't used" {
+  cut_short = json.encode(plan.Listing { train: 1, revision: 7, calls: northbound()[..6] })
+  other = json.encode(plan.Listing { train: 2, revision: 7, calls: northbound() })
+  with_services(() => {
+    set_peer_behavior("planner", Behavior {
+      body: each("<html>", plan_json(7)[..99], cut_short, other),
+    })
+
+    run = run_command("1 Gouda")
+    expect run.exit_code == 3 and run.stdout == ""
+  })
+}
+
+test "without a usable composition, the advice has no positions" {
+  good = composition_json(7)
+  with_services(() => {
+    set_peer_behavior(
+      "depot",
+      each(
+        Behavior { response: :status(404) },
+        Behavior { response: :status(503) },
+        Behavior { delay: 1h },
+        Behavior { body: good.replace("2500", "0") },
+        Behavior { body: good.replace("507", "407") },
+        Behavior { body: good.replace(`"train":1,"revision"`, `"train":2,"revision"`) },
+      ),
+    )
+    run = run_command("1 Gouda")
+    expect lacks_positions(run) and run.stderr.contains("can't get the composition")
+  })
+}

@@ -1,0 +1,61 @@
+// The journey planner, which has the stopping plans, and the service that has the compositions.
+import error
+import json { Json }
+import settings
+import web
+import ./composition { Composition }
+import ./plan { Plan }
+
+pub type Services { planner: web.Client, compositions: web.Client }
+
+pub type Failure = unknown_train | unusable(LogLine)
+
+Failure is Shown {
+  fn text(self) -> LogLine {
+    match self {
+      :unknown_train => "the service doesn't know this train"
+      :unusable(why) => why
+    }
+  }
+}
+
+pub fn from_settings() -> Services {
+  plans = settings.url("PLANS_URL") else fail error.bad_request("PLANS_URL isn't set")
+  compositions =
+    settings.url("COMPOSITIONS_URL") else fail error.bad_request("COMPOSITIONS_URL isn't set")
+  Services { planner: client_for(plans), compositions: client_for(compositions) }
+}
+
+// A cache that answered a reread with the same old revision would defeat it.
+fn client_for(url: Url) -> web.Client {
+  web.Client {
+    site: web.site(url),
+    timeout: 5s,
+    headers: [("cache-control", "no-cache")],
+    retry: web.Retry { max_attempts: 3, statuses: [429, 500, 502, 503, 504], time_limit: 20s },
+  }
+}
+
+pub fn Services.plan(self, train: u32) -> Plan {
+  listing = fetch<plan.Listing>(@planner, "/plans/{train}")
+  if listing.train != train {
+    fail Failure.unusable("the answer is for train {listing.train}")
+  }
+
+  plan.link(listing) catch flaw { fail Failure.unusable("{flaw}") }
+}
+
+pub fn Services.composition(self, train: u32) -> Composition {
+  listing = fetch<composition.Listing>(@compositions, "/compositions/{train}")
+  if listing.train != train {
+    fail Failure.unusable("the answer is for train {listing.train}")
+  }
+
+  composition.gather(listing) catch repeat { fail Failure.unusable("{repeat}") }
+}
+
+fn fetch<T: Json + Owned>(service: web.Client, path: Url) -> T {
+  service.get_json<T>(path) catch e {
+    fail if e.cause is :missing { Failure.unknown_train } else { Failure.unusable("{e}") }
+  }
+}
