@@ -35,7 +35,7 @@ fn main() -> u8 {
 
 fn run(options: Options) -> Exit {
   sources = services.from_settings() catch e { return complain(:bad_setting, "{e}") }
-  found = reading.read_both(sources, options.train) catch failure {
+  found = reading.read_until_agreed(sources, options.train) catch failure {
     return match failure {
       :unknown_train => complain(:no_such_departure, "there's no plan for train {options.train}")
       :unusable(why) => complain(:no_plan, "can't get the plan: {why}")

@@ -11,19 +11,40 @@ with scenarios
 
 // ## The fake services
 
-shared type Railway {}
+// What a service answers to one read.
+type Reply = revision(Int) | status(Int) | body(Text)
+
+// Each service gives its replies in turn, and then keeps giving the last.
+shared type Railway {
+  plans: List<Reply> = [:revision(7)],
+  compositions: List<Reply> = [:revision(7)],
+}
 
 Railway is Peers {
   fn respond(edit self, request: PeerRequest) -> FakeResponse {
     expect request.header("cache-control") == "no-cache"
     match request.route {
-      ["GET", "plans", "1"] if request.peer == "planner" => FakeResponse { body: plan_json(7) }
+      ["GET", "plans", "1"] if request.peer == "planner" => next_reply(edit @plans, plan_json)
       ["GET", "compositions", "1"] if request.peer == "depot" => {
-        FakeResponse { body: composition_json(7) }
+        next_reply(edit @compositions, composition_json)
       }
       else => FakeResponse { status: 404 }
     }
   }
+}
+
+fn next_reply(edit replies: List<Reply>, body_at: fn(Int) -> Text) -> FakeResponse {
+  reply = if replies.size > 1 { replies.remove(0) } else { replies[0] }
+  match reply {
+    :revision(revision) => FakeResponse { body: body_at(revision) }
+    :status(status) => FakeResponse { status }
+    :body(body) => FakeResponse { body }
+  }
+}
+
+fn Railway.will_reply(edit self, plans: [Reply], compositions: [Reply]) {
+  @plans = plans
+  @compositions = compositions
 }
 
 with Peers = Railway {}
@@ -137,5 +158,85 @@ test "without a usable composition, the advice has no positions" {
     )
     run = run_command("1 Gouda")
     expect lacks_positions(run) and run.stderr.contains("can't get the composition")
+  })
+}
+
+test "whichever service is behind, a reread lets it catch up" {
+  with_services(() => {
+    behind: List<Reply> = [:revision(7), :revision(8)]
+    ahead: List<Reply> = [:revision(8)]
+    if each(true, false) {
+      Peers.will_reply(behind, ahead)
+    } else {
+      Peers.will_reply(ahead, behind)
+    }
+
+    since = checkpoint()
+    expect has_positions(run_command("1 Gouda"), 8)
+    expect since.outgoing_calls("GET").size == 4
+  })
+}
+
+test "the services may overtake each other, and agree on the last read" {
+  with_services(() => {
+    Peers.will_reply([:revision(7), :revision(9)], [:revision(8), :revision(8), :revision(9)])
+    expect has_positions(run_command("1 Gouda"), 9)
+  })
+}
+
+test "after three reads a second apart, it gives up on positions and says so" {
+  with_services(() => {
+    Peers.will_reply([:revision(7)], [:revision(8)])
+    (since, started) = (checkpoint(), Clock.now())
+    run = run_command("1 Gouda")
+    expect lacks_positions(run) and run.stdout.contains("revision 7, and the composition at 8")
+    expect since.outgoing_calls("GET").size == 6
+    expect 2s <= Clock.now() - started < 3s
+  })
+}
+
+test "units that don't fit the plan are a disagreement, even at the same revision" {
+  starts: List<ListedTrain> = [ListedTrain { train: 1, units: [unit(407, 2)] }]
+  misfit = Reply.body(json.encode(composition.Listing { train: 1, revision: 7, starts }))
+  with_services(() => {
+    Peers.will_reply([:revision(7)], [misfit])
+    expect lacks_positions(run_command("1 Gouda"))
+
+    Peers.will_reply([:revision(7)], [misfit, :revision(7)])
+    expect has_positions(run_command("1 Gouda"), 7)
+  })
+}
+
+test "if a service goes down before the reread, the plan is still told" {
+  with_services(() => {
+    Peers.will_reply([:revision(7), :status(503)], [:revision(8)])
+    run = run_command("1 Gouda")
+    expect lacks_positions(run) and run.stderr.contains("can't reread the plan")
+
+    Peers.will_reply([:revision(8)], [:revision(7), :status(503)])
+    expect lacks_positions(run_command("1 Gouda"))
+  })
+}
+
+test "a plan that's withdrawn before the reread isn't told" {
+  with_services(() => {
+    Peers.will_reply([:revision(7), :status(404)], [:revision(8)])
+    expect run_command("1 Gouda") == refused(1, "there's no plan for train 1")
+  })
+}
+
+test "whatever the network does, positions only come from the revision that both reach" {
+  with_services(() => {
+    Peers.will_reply([:revision(6), :revision(8)], [:revision(7), :revision(7), :revision(8)])
+    run = simulate(() => run_command("1 Gouda"))
+    match run.exit_code {
+      0 => expect has_positions(run, 8)
+      3 => expect run.stdout == ""
+      4 => expect lacks_positions(run)
+
+      // The simulation also breaks standard output, and sends SIGKILL and SIGTERM.
+      5 => expect run.stderr.contains("standard output")
+      else => expect run.exit_code is 137 | 143 and not run.stdout.contains("407")
+    }
   })
 }

@@ -5,6 +5,9 @@ import ./plan { Plan }
 import ./services { Services }
 import ./composition
 
+const max_reads = 3
+const pause = 1s
+
 pub type Reading =
   | agreed(Journey)
   | disagreed(Plan, Disagreement)
@@ -19,8 +22,25 @@ pub fn Reading.plan(self) -> read Plan {
 
 type Answer = given(composition.Composition) | failed(services.Failure)
 
+// One service usually hears of a change a moment before the other, so if they disagree we wait and
+// read again. We read both, since either may have moved on in the meantime.
+pub fn read_until_agreed(sources: Services, train: u32) -> Reading {
+  var latest = read_both(sources, train)
+  for _ in 1..max_reads {
+    if latest is not :disagreed(_, _) or tasks.sleep(pause) is not :woke { break }
+
+    // If the planner is down now, its last plan still stands. If it has withdrawn it, it doesn't.
+    latest = read_both(sources, train) catch services.Failure(:unusable(why)) {
+      Log.line("which-carriage: can't reread the plan: {why}")
+      break
+    }
+  }
+
+  latest
+}
+
 // Only fails if there's no plan, since a plan alone is still worth telling.
-pub fn read_both(sources: Services, train: u32) -> Reading {
+fn read_both(sources: Services, train: u32) -> Reading {
   (plan, answer) = tasks.all(
     () => sources.plan(train),
     () => Answer.given(sources.composition(train)) catch failure { Answer.failed(failure) },
