@@ -4,7 +4,7 @@
 import cli
 import client
 import io
-import ./plan { Time }
+import ./plan { Plan, Time }
 import ./reading { Reading }
 import ./report
 import ./services
@@ -43,7 +43,7 @@ fn run(options: Options) -> Exit {
   }
 
   start = trip.boarding_stop(found.plan(), options.train, options.station, options.at) catch e {
-    return complain(:no_such_departure, refusal(e, options))
+    return complain(:no_such_departure, refusal(e, found.plan(), options))
   }
 
   if found is :plan_only(_, failure) {
@@ -65,11 +65,13 @@ fn advice_text(found: Reading, train: u32, start: Size) -> Text {
   }
 }
 
-fn refusal(reason: NoBoarding, options: Options) -> LogLine {
+fn refusal(reason: NoBoarding, plan: Plan, options: Options) -> LogLine {
   (train, station) = (options.train, options.station)
   match reason {
-    :no_call if options.at is some(time) => "train {train} doesn't call at {station} at {time}"
-    :no_call => "train {train} doesn't call at {station}"
+    :no_call => {
+      calls = trip.calls_of(plan, train).map(call => "{call.name} ({call.station}) {call.time}")
+      "train {train} has no such call. Its calls are {calls.join(", ")}"
+    }
     :ends_here => "train {train} ends at {station}"
     :doors_shut => "train {train} doesn't open its doors at {station}"
     :several(times) =>

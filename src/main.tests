@@ -101,13 +101,32 @@ test "when the services agree, each is asked once" {
 test "a departure that doesn't exist is refused" {
   with_services(() => {
     expect run_command("9 Gouda") == refused(1, "there's no plan for train 9")
-    expect run_command("1 Breda") == refused(1, "train 1 doesn't call at Breda")
     expect run_command("1 Groningen") == refused(1, "train 1 ends at Groningen")
-    expect run_command("1 GO --at 11:00") == refused(1, "train 1 doesn't call at GO at 11:00")
   })
 }
 
-test "a wrong command line or a missing setting exits with 2" {
+test "if the station or the time isn't found, the train's calls are listed" {
+  calls = "Rotterdam (RO) 10:00, Gouda (GO) 10:00, Utrecht (UT) 10:00, Zwolle (ZW) 10:00, "
+    + "Groningen (GR) 10:00"
+  with_services(() => {
+    expect run_command(each("1 Breda", "1 Rotter", "1 GO --at 11:00"))
+      == refused(1, "train 1 has no such call. Its calls are \"{calls}\"")
+  })
+}
+
+test "a train that leaves twice is boarded by its time" {
+  var calls = northbound()
+  calls[0] = plan.Call { ..calls[0], name: "Gouda", time: "09:15" }
+  twice = Reply.body(json.encode(plan.Listing { train: 1, revision: 7, calls }))
+  with_services(() => {
+    Peers.will_reply([twice], [:revision(7)])
+    expect run_command("1 Gouda")
+      == refused(1, `train 1 leaves Gouda more than once, so give --at one of "09:15, 10:00"`)
+    expect has_positions(run_command("1 Gouda --at 10:00"), 7)
+  })
+}
+
+test "a wrong command line exits with 2" {
   with_services(() => {
     expect run_command(each("", "1", "../1 Gouda", "1 Gouda --at noon")).exit_code == 2
   })

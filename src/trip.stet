@@ -29,6 +29,11 @@ pub fn boarding_stop(plan: Plan, train: u32, station: Str, time: Time?) -> Size 
   found else fail refusal
 }
 
+// The calls that the plan has under this train's number.
+pub fn calls_of(plan: Plan, train: u32) -> List<Call> {
+  plan.stops.filter(stop => has_train(stop.call, train)).map(stop => stop.call)
+}
+
 fn has_train(call: Call, train: u32) -> Bool {
   call.arrives.any(part => part.train == train) or call.departs.any(part => part.train == train)
 }
