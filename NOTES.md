@@ -16,3 +16,16 @@
 4. A split or a coupling never loses, repeats or shuffles a carriage.
 5. If I'm told to stand in a zone, with no warning, every carriage in that zone is right for me.
 6. While the two services disagree, I'm given no positions, and I'm told so.
+
+## Other rules
+- A carriage counts as being in the zone that has its middle. Zones that a wrong carriage reaches into
+  are named only if there are no others, and then with a `*`.
+- The advice never has a passenger walk through the train or change on the way. So a stop that only a
+  part joining later goes to is listed with no carriage.
+- A destination is a call and not a station, so a station that's called at twice has two rows.
+- Where trains join or divide, any of their numbers finds the call. Elsewhere, only the number that the
+  plan gives there does.
+- Each call to a service is tried up to three times, for 5 s each.
+- If the planner is down at a reread, its last plan is told without positions. If it has withdrawn the
+  plan, there's no advice.
+- Control characters in a name from a service are printed as U+FFFD.
