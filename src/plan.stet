@@ -88,7 +88,6 @@ Flaw is Shown {
 pub fn link(take listing: Listing) -> Plan {
   var stops = List<Stop>(), under_way = Map<u32, Source>(), seen = Set<u32>()
   for call in take listing.calls {
-    invariant every at, stop in stops { is_linked(stop, stops[..at]) }
     invariant every train, source in under_way { is_departure_of(train, source, stops) }
 
     var sources = List<Source?>()

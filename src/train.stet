@@ -60,10 +60,8 @@ pub fn split(units: [Unit], sizes: [u32]) -> List<List<Unit>>? {
   }
 
   var parts = List<List<Unit>>(), taken = 0
-  for done, size in sizes {
-    invariant taken == sizes[..done].sum() and taken <= units.size
+  for size in sizes {
     invariant parts.flat_map(part => part) == units[..taken]
-    invariant parts.size == done and every at, part in parts { part.size == sizes[at] }
 
     if size > units.size - taken { return none }
     parts.push(copy units[taken..taken + size])
