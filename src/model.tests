@@ -3,9 +3,9 @@
 // reversal only changes which way it's driven.
 import ./advice
 import ./composition { ListedCarriage, ListedUnit }
-import ./journey
+import ./journey { Journey }
 import ./plan { Arrival, Call, Departure }
-import ./platform { Platform }
+import ./platform { Platform, Zone }
 import ./samples
 import ./trip
 
@@ -14,7 +14,10 @@ type Steps = List<Step> where it.size <= 12
 
 // A new train has 1 to 4 units, of 1 to 3 carriages. Some of those with 3 have a closed one.
 data NewTrain { units: Few, carriages: Few }
-data Station { length: Few, front: Few, faces_start: Bool, doors: Few }
+data Station { length: Few, front: Few, faces_start: Bool, doors: Few, zoning: Zoning }
+
+// The zones are narrower or wider than a carriage, or there are none. They may have gaps between.
+data Zoning { width: Few, first: Few, has_gaps: Bool }
 data Joining { train: Few, is_ahead: Bool, is_opposite: Bool }
 
 // One call. If `cut` is inside the train, it divides there.
@@ -29,18 +32,23 @@ data Step {
   leaves_rear: Bool,
 }
 
+pub data Script { first: NewTrain, steps: Steps, last: Station }
+
 // `place` grows towards the rear if `driven` is 1, and towards the front if it's -1.
 data Car { unit: u32, number: u32, length: Int, is_closed: Bool, place: Int }
 data Running { number: u32, cars: List<Car>, driven: Int }
 
-// `usable` has the carriages that passengers could get in and out of, and `seen` has them all.
-data Visit { seen: Set<(u32, u32)>, usable: Set<(u32, u32)> }
+// A carriage at a platform. It's usable if passengers could get in and out of it.
+pub data Parked { unit: u32, number: u32, from: Int, to: Int, is_usable: Bool }
 
-type Railway {
+// What someone on the platform sees of one call. The carriages go from the platform's start.
+pub data Visit { cars: List<Parked>, zones: List<Zone> }
+
+pub type Railway {
   running: List<Running> = [],
   starts: List<List<ListedUnit>> = [],
   calls: List<Call> = [],
-  visits: List<Visit> = [],
+  pub visits: List<Visit> = [],
 }
 
 fn Running.ahead_of(self, car: Car) -> List<Car> {
@@ -48,6 +56,19 @@ fn Running.ahead_of(self, car: Car) -> List<Car> {
 }
 
 fn unit_count(cars: [Car]) -> Int { Set.of(cars.map(car => car.unit)).size }
+
+fn zones_along(length: Int, zoning: Zoning) -> List<Zone> {
+  widths = [2000, 750, 3500, 0]
+  width = widths[zoning.width]
+  var zones = List<Zone>(), from = 250 * Int(zoning.first)
+  while width > 0 and from < length {
+    letter = "{Char(u8('A' + zones.size))}"
+    zones.push(Zone { letter, from: u32(from), to: u32(min(from + width, length)) })
+    from += width + if zoning.has_gaps { 500 } else { 0 }
+  }
+
+  zones
+}
 
 fn Railway.start(edit self, new: NewTrain) {
   number = u32(@starts.size + 1)
@@ -92,20 +113,20 @@ fn Railway.arrive(edit self, pick: Int, joining: Joining?, station: Station) -> 
 
   length = 3000 + 4000 * Int(station.length)
   inset = 1000 * Int(station.front) - 1000
-  var visit = Visit { seen: Set(), usable: Set() }
-  for car in train.cars {
-    visit.seen.add((car.unit, car.number))
+  cars = train.cars.map(car => {
     nose = inset + train.ahead_of(car).sum(other => other.length)
-    if station.doors > 0 and not car.is_closed and nose >= 0 and nose + car.length <= length {
-      visit.usable.add((car.unit, car.number))
-    }
-  }
+    from = if station.faces_start { nose } else { length - nose - car.length }
+    is_beside = nose >= 0 and nose + car.length <= length
+    is_usable = station.doors > 0 and not car.is_closed and is_beside
+    Parked { unit: car.unit, number: car.number, from, to: from + car.length, is_usable }
+  })
 
-  @visits.push(visit)
+  zones = zones_along(length, station.zoning)
+  @visits.push(Visit { cars: cars.sorted_by(car => car.from), zones })
   @calls.push(Call {
     ..samples.call("Station", [0], []),
     arrives,
-    platform: Platform { name: "1", length: u32(length) },
+    platform: Platform { name: "1", length: u32(length), zones },
     front: i32(if station.faces_start { inset } else { length - inset }),
     facing: if station.faces_start { :start } else { :end },
     doors_open: station.doors > 0,
@@ -139,26 +160,68 @@ fn Railway.step(edit self, step: Step) {
   }
 }
 
-test "the advice is what happens on the model railway" (
-  first: NewTrain,
-  steps: Steps,
-  last: Station,
-) {
+pub fn Railway.new(script: Script) -> Railway {
   var railway = Railway {}
-  railway.start(first)
-  for step in steps { railway.step(step) }
-  while not railway.running.is_empty() { _ = railway.arrive(0, none, last) }
+  railway.start(script.first)
+  for step in script.steps { railway.step(step) }
+  while not railway.running.is_empty() { _ = railway.arrive(0, none, script.last) }
+  railway
+}
 
-  followed = journey.follow(samples.plan_of(railway.calls), samples.composition_of(railway.starts))
+// What the program makes of the plan and the composition that describe this railway.
+pub fn Railway.followed(self) -> Journey {
+  journey.follow(samples.plan_of(@calls), samples.composition_of(@starts))
+}
+
+// This carriage as it stands at another call, if it's there.
+pub fn Visit.find(self, car: Parked) -> Parked? {
+  @cars.first_where(other => other.unit == car.unit and other.number == car.number)
+}
+
+pub fn Visit.right_for(self, there: Visit) -> List<Parked> {
+  @cars.filter(car => car.is_usable and there.find(car) is some(later) and later.is_usable)
+}
+
+// The letters of the zones to stand in, and whether they need a warning. This paces along the
+// platform, on which everything begins, ends and has its middle at a multiple of 250 cm.
+pub fn Visit.zones_for(self, there: Visit) -> (List<Text>, Bool) {
+  right = @right_for(there)
+  var clear = List<Text>(), mixed = List<Text>()
+  for zone in @zones {
+    var has_middle = false, has_wrong = false
+    for at in Int(zone.from)..Int(zone.to) by 250 {
+      car = @cars.first_where(each => each.from <= at < each.to) else continue
+      if not right.has(car) {
+        has_wrong = true
+      } else if at - car.from == car.to - at {
+        has_middle = true
+      }
+    }
+
+    if has_middle and has_wrong { mixed.push(zone.letter) }
+    if has_middle and not has_wrong { clear.push(zone.letter) }
+  }
+
+  if clear.is_empty() { (mixed, not mixed.is_empty()) } else { (clear, false) }
+}
+
+test "the advice is what happens on the model railway" (script: Script) {
+  railway = Railway(script)
+  followed = railway.followed()
   for start, here in railway.visits {
     destinations = trip.destinations(followed.plan, start)
     for end in start + 1..railway.visits.size {
       there = railway.visits[end]
-      if here.seen.has_any(there.seen) { expect destinations.has(end) }
+      if here.cars.any(car => there.find(car) is not none) { expect destinations.has(end) }
 
-      offered = advice.advise(followed, start, end).spots.map(spot => spot.carriage.id)
-      expect Set.of(offered.map(id => (id.unit, id.number)))
-        == here.usable.intersection(there.usable)
+      advised = advice.advise(followed, start, end)
+      expect advised.spots
+          .sorted_by(spot => spot.from)
+          .map(spot => (spot.carriage.id.unit, spot.carriage.id.number, spot.from, spot.to))
+        == here.right_for(there).map(car => (car.unit, car.number, car.from, car.to))
+
+      letters: List<Text> = advised.standing.zones.map(zone => zone.letter)
+      expect (letters, advised.standing.is_shared) == here.zones_for(there)
     }
   }
 }
