@@ -39,10 +39,13 @@ data Car { unit: u32, number: u32, length: Int, is_closed: Bool, place: Int }
 data Running { number: u32, cars: List<Car>, driven: Int }
 
 // A carriage at a platform. It's usable if passengers could get in and out of it.
-pub data Parked { unit: u32, number: u32, from: Int, to: Int, is_usable: Bool }
+pub data Parked { unit: u32, number: u32, from: Int, to: Int, is_closed: Bool, is_usable: Bool }
+
+// The way that a unit leaves, with the platform's start on the left.
+pub type Way = left | right | stays
 
 // What someone on the platform sees of one call. The carriages go from the platform's start.
-pub data Visit { cars: List<Parked>, zones: List<Zone> }
+pub data Visit { cars: List<Parked>, length: Int, zones: List<Zone>, ways: Map<u32, Way> = Map() }
 
 pub type Railway {
   running: List<Running> = [],
@@ -118,11 +121,12 @@ fn Railway.arrive(edit self, pick: Int, joining: Joining?, station: Station) -> 
     from = if station.faces_start { nose } else { length - nose - car.length }
     is_beside = nose >= 0 and nose + car.length <= length
     is_usable = station.doors > 0 and not car.is_closed and is_beside
-    Parked { unit: car.unit, number: car.number, from, to: from + car.length, is_usable }
+    to = from + car.length
+    Parked { unit: car.unit, number: car.number, from, to, is_closed: car.is_closed, is_usable }
   })
 
   zones = zones_along(length, station.zoning)
-  @visits.push(Visit { cars: cars.sorted_by(car => car.from), zones })
+  @visits.push(Visit { cars: cars.sorted_by(car => car.from), length, zones })
   @calls.push(Call {
     ..samples.call("Station", [0], []),
     arrives,
@@ -138,6 +142,12 @@ fn Railway.arrive(edit self, pick: Int, joining: Joining?, station: Station) -> 
 fn Railway.send_on(edit self, number: u32?, cars: [Car], driven: Int, reverses: Bool) {
   departure = Departure { train: number, units: u32(unit_count(cars)), reverses }
   @calls[@calls.size - 1].departs.push(departure)
+
+  came_from_right = @calls[@calls.size - 1].facing is :start
+  (onward, back) = if came_from_right { (Way.left, Way.right) } else { (Way.right, Way.left) }
+  way = if number is none { Way.stays } else if reverses { back } else { onward }
+  for car in cars { @visits[@visits.size - 1].ways[car.unit] = way }
+
   if number is some(known) {
     @running.push(Running { number: known, cars, driven: if reverses { -driven } else { driven } })
   }
