@@ -36,7 +36,7 @@ pub data Script { first: NewTrain, steps: Steps, last: Station }
 
 // `place` grows towards the rear if `driven` is 1, and towards the front if it's -1.
 data Car { unit: u32, number: u32, length: Int, is_closed: Bool, place: Int }
-data Running { number: u32, cars: List<Car>, driven: Int }
+data Running { number: u32, cars: List<Car>, driven: Int, behind: Set<Int> = Set() }
 
 // A carriage at a platform. It's usable if passengers could get in and out of it.
 pub data Parked { unit: u32, number: u32, from: Int, to: Int, is_closed: Bool, is_usable: Bool }
@@ -45,7 +45,20 @@ pub data Parked { unit: u32, number: u32, from: Int, to: Int, is_closed: Bool, i
 pub type Way = left | right | stays
 
 // What someone on the platform sees of one call. The carriages go from the platform's start.
-pub data Visit { cars: List<Parked>, length: Int, zones: List<Zone>, ways: Map<u32, Way> = Map() }
+// `behind` has the earlier visits that this train, or a train that it was once part of, has made.
+pub data Visit {
+  name: Text,
+  time: Text,
+  cars: List<Parked>,
+  length: Int,
+  zones: List<Zone>,
+  doors_open: Bool,
+  behind: Set<Int>,
+  arrived: List<u32>,
+  parts_sent: Int = 0,
+  reversed: List<u32> = [],
+  ways: Map<u32, Way> = Map(),
+}
 
 pub type Railway {
   running: List<Running> = [],
@@ -102,6 +115,7 @@ fn Railway.arrive(edit self, pick: Int, joining: Joining?, station: Station) -> 
     other = @running.remove(Int(join.train) % @running.size)
     arrival = Arrival { train: other.number, is_opposite: join.is_opposite }
     arrives.insert(if join.is_ahead { 0 } else { 1 }, arrival)
+    train.behind.add_all(other.behind)
 
     beyond = train.cars.sum(car => car.place.abs()) + other.cars.size + 1
     for car in other.cars {
@@ -126,9 +140,21 @@ fn Railway.arrive(edit self, pick: Int, joining: Joining?, station: Station) -> 
   })
 
   zones = zones_along(length, station.zoning)
-  @visits.push(Visit { cars: cars.sorted_by(car => car.from), length, zones })
+  (name, time) = ("Station {@visits.size}", "10:{@visits.size.zero_pad(2)}")
+  @visits.push(Visit {
+    name,
+    time,
+    cars: cars.sorted_by(car => car.from),
+    length,
+    zones,
+    doors_open: station.doors > 0,
+    behind: train.behind,
+    arrived: arrives.map(part => part.train),
+  })
+
   @calls.push(Call {
-    ..samples.call("Station", [0], []),
+    ..samples.call(name, [0], []),
+    time,
     arrives,
     platform: Platform { name: "1", length: u32(length), zones },
     front: i32(if station.faces_start { inset } else { length - inset }),
@@ -146,10 +172,16 @@ fn Railway.send_on(edit self, number: u32?, cars: [Car], driven: Int, reverses: 
   came_from_right = @calls[@calls.size - 1].facing is :start
   (onward, back) = if came_from_right { (Way.left, Way.right) } else { (Way.right, Way.left) }
   way = if number is none { Way.stays } else if reverses { back } else { onward }
-  for car in cars { @visits[@visits.size - 1].ways[car.unit] = way }
+  here = @visits.size - 1
+  edit visit = @visits[here]
+  for car in cars { visit.ways[car.unit] = way }
+  visit.parts_sent += 1
 
   if number is some(known) {
-    @running.push(Running { number: known, cars, driven: if reverses { -driven } else { driven } })
+    if reverses { visit.reversed.push(known) }
+    behind = visit.behind.union(Set.of([here]))
+    onward_driven = if reverses { -driven } else { driven }
+    @running.push(Running { number: known, cars, driven: onward_driven, behind })
   }
 }
 
@@ -181,6 +213,16 @@ pub fn Railway.new(script: Script) -> Railway {
 // What the program makes of the plan and the composition that describe this railway.
 pub fn Railway.followed(self) -> Journey {
   journey.follow(samples.plan_of(@calls), samples.composition_of(@starts))
+}
+
+pub fn Railway.boarding_stops(self) -> List<Size> {
+  List
+    .filled_by(@visits.size, at => Size(at))
+    .filter(at => @visits[at].doors_open and not @visits[at].ways.is_empty())
+}
+
+pub fn Railway.ahead_of(self, start: Size) -> List<Visit> {
+  @visits.filter(visit => visit.behind.has(start))
 }
 
 // This carriage as it stands at another call, if it's there.

@@ -1,4 +1,5 @@
 import ./composition { ListedUnit }
+import ./model { Parked, Railway, Script, Visit }
 import ./platform { Platform }
 import ./samples { call, composition_of, northbound, part, plan_of, unit, whole }
 
@@ -64,6 +65,21 @@ test "a unit that's left behind, a closed carriage and a shared zone are pointed
     """)
 }
 
+test "a train with a closed carriage is never told as any carriage" {
+  var rear = unit(50, 3)
+  rear.carriages[1].is_closed = true
+  calls = [call("Zwolle", [1], [whole(1)]), call("Meppel", [1], [])]
+  expect reported(calls, [[unit(40, 2), rear]], 0).contains("  unit 40; unit 50 carriages 1, 3\n")
+}
+
+test "a unit runs as far as the last stop where the doors open" {
+  var calls = northbound()
+  calls[6].doors_open = false
+  trains: List<List<ListedUnit>> = [[unit(40, 2)], [unit(50, 4)]]
+  expect reported(calls, trains, 2).contains("Unit 40 runs as far as Zwolle.")
+  expect reported(calls, trains, 4).contains("Unit 40 takes no passengers from here.")
+}
+
 test "a station's name can't control the terminal or add a line" {
   calls = [call("Zw\u{1b}[2J", [1], [whole(1)]), call("Me\nforged", [1], [])]
   text = reported(calls, [[unit(40, 2)]], 0)
@@ -104,5 +120,162 @@ test "every reason for having no positions is given" {
   for (disagreement, reason) in cases {
     text = without_positions(plan_of(northbound()), 1, 2, disagreement)
     expect text.contains("No positions are given") and text.contains(reason)
+  }
+}
+
+// ## Reading a report back, on the model railway
+
+// The cells of a table's rows, without its headings.
+fn read_table(text: Str) -> List<List<Text>> {
+  text.lines()[1..].map(line => {
+    var cells = List<Text>()
+    for cell in line.split_text("  ") {
+      if not cell.is_blank() { cells.push(cell.trim()) }
+    }
+
+    cells
+  })
+}
+
+fn read_paragraphs(report: Str) -> List<Text> {
+  var found = List<Text>()
+  for paragraph in report.split_text("\n\n") { found.push(paragraph.trim_end()) }
+  found
+}
+
+// The carriages that a passenger would take these words to mean, in the order that they're named.
+fn understood(words: Str, here: Visit) -> List<Parked> {
+  if words == "any carriage" { return here.cars }
+  if words.starts_with("none: ") { return [] }
+
+  var meant = List<Parked>()
+  for phrase in words.trim_suffix(" (short platform)").split_text("; ") {
+    tokens = phrase.words().list()
+    expect tokens[0] == "unit"
+    in_unit = here.cars.filter(car => "{car.unit}" == tokens[1])
+    if tokens.size == 2 {
+      meant.extend(in_unit)
+      continue
+    }
+
+    expect tokens[2] == if tokens.size == 4 { "carriage" } else { "carriages" }
+    expect tokens.size - 3 < in_unit.size
+    for number in tokens[3..] {
+      car = in_unit.first_where(each => "{each.number}" == number.trim_suffix(","))
+      meant.push(car else panic("unit {tokens[1]} has no carriage {number}"))
+    }
+  }
+
+  meant
+}
+
+fn expect_right_reason(words: Str, here: Visit, there: Visit) {
+  arriving = here.cars.filter_map(car => there.find(car))
+  right = here.right_for(there)
+  if not there.doors_open {
+    expect words == "none: the doors stay shut there"
+  } else if arriving.is_empty() {
+    expect words == "none: no carriage from here goes there"
+  } else if right.is_empty() {
+    expect words == "none: no open carriage is beside both platforms"
+  } else {
+    expect (words == "any carriage") == (right == here.cars)
+    expect words.ends_with(" (short platform)")
+      == arriving.any(car => car.from < 0 or car.to > there.length)
+  }
+}
+
+test "every row of the table sends a passenger to the right carriages and zones" (script: Script) {
+  railway = Railway(script)
+  followed = railway.followed()
+  for start in railway.boarding_stops() {
+    (here, ahead) = (railway.visits[start], railway.ahead_of(start))
+    report = with_positions(followed, 1, start)
+    rows = read_table(read_paragraphs(report)[3])
+    expect rows.map(row => (row[0], row[1])) == ahead.map(there => (there.name, there.time))
+
+    for at, there in ahead {
+      expect understood(rows[at][3], here) == here.right_for(there)
+      expect_right_reason(rows[at][3], here, there)
+
+      (letters, is_shared) = here.zones_for(there)
+      marked = letters.map(letter => if is_shared { letter + "*" } else { letter })
+      expect rows[at][2] == if letters.is_empty() { "-" } else { marked.join(" ") }
+    }
+
+    expect report.contains("\n* A wrong carriage") == ahead.any(there => here.zones_for(there).1)
+    expect report.contains("marked x is closed") == here.cars.any(car => car.is_closed)
+  }
+}
+
+fn true_endings(here: Visit, ahead: [Visit]) -> List<Text> {
+  var sentences = List<Text>()
+  for car in here.cars {
+    sentences.push_unique(
+      match ahead.last_where(there => there.doors_open and there.find(car) is not none) {
+        some(last) => "Unit {car.unit} runs as far as {last.name}."
+        none => "Unit {car.unit} takes no passengers from here."
+      }
+    )
+  }
+
+  sentences
+}
+
+fn true_changes(here: Visit, ahead: [Visit]) -> List<Text> {
+  var sentences = List<Text>()
+  for visit in [here] + ahead {
+    place = if visit.name == here.name { "here" } else { "at {visit.name}" }
+    if visit.arrived is [one, other] {
+      sentences.push("Trains {min(one, other)} and {max(one, other)} are coupled {place}.")
+    }
+
+    if visit.parts_sent == 2 { sentences.push("The train divides {place}.") }
+    for train in visit.reversed.sorted() { sentences.push("Train {train} reverses {place}.") }
+  }
+
+  sentences
+}
+
+test "what's said above the table is what happens" (script: Script) {
+  railway = Railway(script)
+  followed = railway.followed()
+  for start in railway.boarding_stops() {
+    (here, ahead) = (railway.visits[start], railway.ahead_of(start))
+    expect read_paragraphs(with_positions(followed, 1, start))[..3] == [
+      "Train 1 at {here.name}, {here.time}, platform 1",
+      diagram.draw(followed, start).trim_end(),
+      (true_endings(here, ahead) + true_changes(here, ahead)).join("\n"),
+    ]
+  }
+}
+
+test "without positions, every stop is told with the last split before it, and nothing more" (
+  script: Script,
+) {
+  railway = Railway(script)
+  plan = railway.followed().plan
+  for start in railway.boarding_stops() {
+    (here, ahead) = (railway.visits[start], railway.ahead_of(start))
+    found = read_paragraphs(without_positions(plan, 1, start, :revisions(plan: 7, composition: 8)))
+    expect found[1].starts_with(
+      "No positions are given, because the plan and the composition disagree."
+    )
+    expect found[2..found.size - 1].join("\n") == true_changes(here, ahead).join("\n")
+
+    expect read_table(found[found.size - 1]) == ahead.map(there => {
+      on_the_way =
+        there.behind.keys().filter(at => at == start or railway.visits[at].behind.has(start))
+      row: List<Text> = [
+        there.name,
+        there.time,
+        match on_the_way.filter(at => railway.visits[at].parts_sent == 2).max() {
+          _ if not there.doors_open => "the doors stay shut there"
+          some(split) => "ask which part goes there: the train divides at Station {split}"
+          none => "the train doesn't divide on the way"
+        },
+      ]
+      row
+    })
   }
 }

@@ -55,3 +55,14 @@ test "only a split between here and there counts" {
   expect last_splits(plan, 0).values() == [0, 0, 0, 0, 4, 4]
   expect last_splits(plan, 1).keys() == [5, 6]
 }
+
+test "where branches have joined again, the split that counts is the latest on either" {
+  plan = plan_of([
+    call("Weert", [1], [part(1, 2), part(2, 1)]),
+    call("Roermond", [1], [part(1, 1), part(3, 1)]),
+    call("Sittard", each([1, 2], [2, 1]), [whole(1)]),
+    call("Maastricht", [1], []),
+    call("Venlo", [3], []),
+  ])
+  expect last_splits(plan, 0) == Map.of_pairs([(1, 0), (2, 1), (3, 1), (4, 1)])
+}
