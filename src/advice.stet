@@ -7,8 +7,8 @@ import ./train { CarriageId }
 // If the zones are shared, a carriage that's wrong for the destination reaches into each of them.
 pub data Standing { zones: List<Zone>, is_shared: Bool }
 
-// `spots` are the carriages to board, as they stand at the boarding stop.
-pub data Advice { spots: List<Spot>, standing: Standing }
+// `spots` are the carriages to board and `wrong` are the rest, as they stand at the boarding stop.
+pub data Advice { spots: List<Spot>, wrong: List<Spot>, standing: Standing }
 
 pub fn advise(journey: Journey, start: Size, end: Size) -> Advice {
   require start < end < journey.plan.stops.size
@@ -24,6 +24,9 @@ pub fn advise(journey: Journey, start: Size, end: Size) -> Advice {
       })
   }
 
+  claim every spot in result.wrong { journey.spots(start).has(spot) }
+  claim every spot in journey.spots(start) { result.wrong.has(spot) != result.spots.has(spot) }
+
   // Whoever stands in a zone that isn't shared can't step into a wrong carriage.
   claim if not result.standing.is_shared {
     every zone in result.standing.zones {
@@ -33,6 +36,9 @@ pub fn advise(journey: Journey, start: Size, end: Size) -> Advice {
     }
   }
 
+  // Every zone that's worth standing in is named, and no other.
+  claim is_best_standing(result.standing, here.platform.zones, result.spots, result.wrong)
+
   boarding = journey.plan.stops[start].call
   alighting = journey.plan.stops[end].call
   exits =
@@ -41,7 +47,7 @@ pub fn advise(journey: Journey, start: Size, end: Size) -> Advice {
   spots = journey.spots(start)
   right = spots.filter(spot => is_right(spot, boarding, exits))
   wrong = spots.filter(spot => not is_right(spot, boarding, exits))
-  Advice { spots: right, standing: where_to_stand(boarding.platform.zones, right, wrong) }
+  Advice { spots: right, wrong, standing: where_to_stand(boarding.platform.zones, right, wrong) }
 }
 
 // Wherever its doors are, they open, and there's platform outside them.
@@ -67,6 +73,8 @@ fn where_to_stand(zones: [Zone], right: [Spot], wrong: [Spot]) -> Standing {
     zones.has(zone) and any spot in right { spot.is_centred_in(zone) }
   }
 
+  claim is_best_standing(result, zones, right, wrong)
+
   useful = zones.filter(zone => right.any(spot => spot.is_centred_in(zone)))
   clear = useful.filter(zone => not wrong.any(spot => spot.reaches_into(zone)))
   if clear.is_empty() and not useful.is_empty() {
@@ -74,6 +82,27 @@ fn where_to_stand(zones: [Zone], right: [Spot], wrong: [Spot]) -> Standing {
   }
 
   Standing { zones: clear, is_shared: false }
+}
+
+// It's the clear zones that have the middle of a right carriage. Only if there are none, it's the
+// shared zones that have one.
+spec fn is_best_standing(standing: Standing, zones: [Zone], right: [Spot], wrong: [Spot]) -> Bool {
+  is_any_useful = any zone in zones { has_a_middle(zone, right) }
+  is_any_clear = any zone in zones { has_a_middle(zone, right) and is_clear_of(zone, wrong) }
+  standing.is_shared == (is_any_useful and not is_any_clear)
+    and every zone in standing.zones { zones.has(zone) }
+    and every zone in zones {
+      standing.zones.has(zone)
+        == (has_a_middle(zone, right) and (standing.is_shared or is_clear_of(zone, wrong)))
+    }
+}
+
+spec fn has_a_middle(zone: Zone, spots: [Spot]) -> Bool {
+  any spot in spots { 2 * zone.from <= spot.from + spot.to < 2 * zone.to }
+}
+
+spec fn is_clear_of(zone: Zone, spots: [Spot]) -> Bool {
+  every spot in spots { spot.to <= zone.from or zone.to <= spot.from }
 }
 
 // What keeps a passenger from some or all of the carriages, because of the destination itself.

@@ -30,7 +30,7 @@ pub type Facing = start | end
 Facing is Json
 
 // Where one carriage stands. It may be past either end of the platform.
-pub data Spot { carriage: Carriage, from: Int, to: Int }
+pub data Spot { carriage: Carriage, from: Int, to: Int } where from < to
 
 // Each carriage is as far behind the front as those ahead of it are long.
 pub spec fn is_laid(spots: [Spot], carriages: [Carriage], front: Int, facing: Facing) -> Bool {
