@@ -23,3 +23,37 @@ test "nothing may be listed twice" {
   starts = [40, 41].map(number => ListedTrain { train: 1, units: [unit(u32(number), 2)] })
   expect gather(Listing { train: 1, revision: 7, starts }) fails Repeat.train(1)
 }
+
+// With so few numbers, they're often repeated.
+type Number = u32 where it <= 3
+data UnitSketch { number: Number, first: Number, second: Number? }
+data TrainSketch { train: Number, first: UnitSketch, second: UnitSketch? }
+type Sketches = List<TrainSketch> where it.size <= 3
+
+fn has_repeat(numbers: [u32]) -> Bool {
+  numbers.any(number => numbers.count(each => each == number) > 1)
+}
+
+fn sketched(sketch: UnitSketch) -> ListedUnit {
+  var carriages: List<ListedCarriage> = [ListedCarriage { number: sketch.first, length: 2500 }]
+  if sketch.second is some(number) { carriages.push(ListedCarriage { number, length: 2500 }) }
+  ListedUnit { number: sketch.number, carriages }
+}
+
+test "a listing is only refused if it has something twice" (sketches: Sketches) {
+  starts = sketches.map(sketch => {
+    var units: List<ListedUnit> = [sketched(sketch.first)]
+    if sketch.second is some(second) { units.push(sketched(second)) }
+    ListedTrain { train: sketch.train, units }
+  })
+
+  listing = Listing { train: 1, revision: 7, starts }
+  units = starts.flat_map(start => start.units)
+  if has_repeat(starts.map(start => start.train))
+      or has_repeat(units.map(each => each.number))
+      or units.any(each => has_repeat(each.carriages.map(carriage => carriage.number))) {
+    expect gather(listing) fails Repeat(_)
+  } else {
+    expect gather(listing) succeeds
+  }
+}

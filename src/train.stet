@@ -12,6 +12,11 @@ pub data Unit { carriages: List<Carriage> }
 
 pub spec fn order(units: [Unit]) -> [Carriage] { units.flat_map(unit => unit.carriages) }
 
+// How many of the train's carriages have this id.
+pub spec fn copies(id: CarriageId, units: [Unit]) -> Int {
+  order(units).count(carriage => carriage.id == id)
+}
+
 pub fn carriages(units: [Unit]) -> List<Carriage> {
   claim result == order(units)
 
