@@ -1,5 +1,5 @@
 // Which carriages to board for a destination, and where to stand for them.
-import ./journey { Journey }
+import ./journey { Journey, is_carried }
 import ./plan { Call }
 import ./platform { Spot, Zone }
 import ./train { CarriageId }
@@ -22,6 +22,11 @@ pub fn advise(journey: Journey, start: Size, end: Size) -> Advice {
       == (lets_through(spot, here) and any later in journey.spots(end) {
         later.carriage.id == spot.carriage.id and lets_through(later, there)
       })
+  }
+
+  // Whoever boards an offered carriage, and stays in it, is taken there.
+  claim every spot in result.spots { journey.carries(spot.carriage.id, start, end) } by {
+    is_carried(journey, spot.carriage.id, start, end)
   }
 
   claim every spot in result.wrong { journey.spots(start).has(spot) }

@@ -2,7 +2,9 @@
 import ./composition { Composition }
 import ./plan { Call, Plan, Stop }
 import ./platform { Spot }
-import ./train { Unit }
+import ./train { CarriageId, Unit, copies }
+
+part proofs/journey
 
 // The train at one stop, as the parts that arrive and as the parts that depart. Both go from the
 // front to the rear as it stands, so a reversal only shows at the next stop.
@@ -54,6 +56,35 @@ spec fn is_divided(stand: Stand, call: Call) -> Bool {
     and every at, part in stand.departing {
       if call.departs[at].units is some(count) { part.size == count }
     }
+}
+
+// A passenger who stays in this carriage gets from one stop to the other. It's in a part that
+// departs from `start`, and then at each stop on its way in a part that goes on.
+pub spec fn Journey.carries(self, id: CarriageId, start: Int, end: Int) -> Bool {
+  decreases end
+
+  0 <= start < end < @stands.size and any at, link in @plan.stops[end].sources {
+    link is some(source)
+      and source.stop < end
+      and @stands[source.stop].departing.get(source.departure) is some(units)
+      and copies(id, units) > 0
+      and @arrives_in(id, end, at)
+      and (source.stop == start or @carries(id, start, source.stop))
+  }
+}
+
+spec fn Journey.arrives_in(self, id: CarriageId, stop: Int, at: Int) -> Bool {
+  0 <= stop < @stands.size
+    and 0 <= at < @stands[stop].arriving.size
+    and copies(id, @stands[stop].arriving[at]) > 0
+}
+
+pub spec fn Journey.copies_at(self, id: CarriageId, stop: Int) -> Int {
+  if 0 <= stop < @stands.size {
+    copies(id, @stands[stop].arriving.flat_map(part => part))
+  } else {
+    0
+  }
 }
 
 pub type Disagreement =
@@ -146,6 +177,7 @@ pub fn Journey.spots(self, stop: Size) -> List<Spot> {
     @plan.stops[stop].call.front,
     @plan.stops[stop].call.facing,
   )
+  claim every spot in result { @copies_at(spot.carriage.id, stop) > 0 }
 
   call = @plan.stops[stop].call
   platform.lay(train.carriages(train.coupled(@stands[stop].arriving)), call.front, call.facing)
