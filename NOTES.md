@@ -25,6 +25,7 @@
 - A destination is a call and not a station, so a station that's called at twice has two rows.
 - Where trains join or divide, any of their numbers finds the call. Elsewhere, only the number that the
   plan gives there does.
+- If a train leaves one station twice in the same minute, the advice is for the first of those calls.
 - Each call to a service is tried up to three times, for 5 s each.
 - If the planner is down at a reread, its last plan is told without positions. If it has withdrawn the
   plan, there's no advice.

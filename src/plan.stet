@@ -117,6 +117,17 @@ pub spec fn has_no_repeat(call: Call) -> Bool {
   }
 }
 
+// There's a chain of departures and arrivals from one stop to the other.
+pub spec fn Plan.leads_to(self, start: Int, end: Int) -> Bool {
+  decreases end
+
+  0 <= start < end < @stops.size and any link in @stops[end].sources {
+    link is some(source)
+      and source.stop < end
+      and (source.stop == start or @leads_to(start, source.stop))
+  }
+}
+
 // Each case holds the train's number.
 pub type Flaw = arrives_from_nowhere(u32) | departs_twice(u32) | never_arrives(u32)
 

@@ -2,15 +2,53 @@
 import unicode
 import ./plan { Call, Plan, Time }
 
+part proofs/trip
+
 pub type NoBoarding = no_call | ends_here | doors_shut | several(times: List<Time>)
 
 // Finds the stop at which this train can be boarded at a station, which is given by its code or its
 // name. If there are several, it takes a time to choose one.
 pub fn boarding_stop(plan: Plan, train: u32, station: Str, time: Time?) -> Size {
-  claim if succeeds { result < plan.stops.size }
+  claim if succeeds {
+    result < plan.stops.size and can_board(plan.stops[result].call, train, station, time)
+  }
+
+  // It never chooses between different times, and otherwise only refuses if there's no such stop.
+  claim if succeeds {
+    every stop in plan.stops {
+      if can_board(stop.call, train, station, time) {
+        stop.call.time == plan.stops[result].call.time
+      }
+    }
+  }
+
+  claim if fails {
+    every one in plan.stops {
+      if can_board(one.call, train, station, time) {
+        any other in plan.stops {
+          can_board(other.call, train, station, time) and other.call.time != one.call.time
+        }
+      }
+    }
+  }
 
   var found: Size? = none, times = List<Time>(), refusal = NoBoarding.no_call
   for at, stop in plan.stops {
+    invariant (found is none) == (times.size == 0) and times.all_distinct(each => each)
+    invariant if found is some(first) {
+      first < at and can_board(plan.stops[first].call, train, station, time)
+    }
+
+    invariant every earlier in plan.stops[..at] {
+      if can_board(earlier.call, train, station, time) { times.has(earlier.call.time) }
+    }
+
+    invariant every each in times {
+      any earlier in plan.stops {
+        can_board(earlier.call, train, station, time) and earlier.call.time == each
+      }
+    }
+
     call = stop.call
     if not has_train(call, train) or not is_at(call, station) { continue }
     if time is some(wanted) and call.time != wanted { continue }
@@ -29,6 +67,14 @@ pub fn boarding_stop(plan: Plan, train: u32, station: Str, time: Time?) -> Size 
   found else fail refusal
 }
 
+spec fn can_board(call: Call, train: u32, station: Str, time: Time?) -> Bool {
+  (plan.arrives_at(train, call) or plan.departs_from(train, call))
+    and is_at(call, station)
+    and (time is none or time == call.time)
+    and call.doors_open
+    and any part in call.departs { part.train is not none }
+}
+
 // The calls that the plan has under this train's number.
 pub fn calls_of(plan: Plan, train: u32) -> List<Call> {
   plan.stops.filter(stop => has_train(stop.call, train)).map(stop => stop.call)
@@ -45,8 +91,19 @@ fn is_at(call: Call, station: Str) -> Bool {
 
 // The later stops that any part of the train goes on to, in the plan's order.
 pub fn destinations(plan: Plan, start: Size) -> List<Size> {
+  claim every end: Size { result.has(end) == plan.leads_to(start, end) }
+  claim every at in 0..result.size {
+    every before in 0..at { result[before] < result[at] }
+  }
+
   var reached = Set.of([start]), later = List<Size>()
   for at, stop in plan.stops {
+    invariant every end: Size { later.has(end) == (end < at and plan.leads_to(start, end)) }
+    invariant every end: Size { reached.has(end) == (end == start or later.has(end)) }
+    invariant every next in 0..later.size {
+      later[next] < at and every before in 0..next { later[before] < later[next] }
+    }
+
     if stop.sources.any(link => link is some(source) and reached.has(source.stop)) {
       reached.add(at)
       later.push(at)
@@ -56,18 +113,106 @@ pub fn destinations(plan: Plan, start: Size) -> List<Size> {
   later
 }
 
+spec fn is_reached(plan: Plan, start: Int, stop: Int) -> Bool {
+  stop == start or plan.leads_to(start, stop)
+}
+
 // For each destination that the train divides on its way to, the last stop where it does.
 pub fn last_splits(plan: Plan, start: Size) -> Map<Size, Size> {
-  var splits = Map<Size, Size>(), reached = Set.of([start])
-  for end in destinations(plan, start) {
-    sources = plan.stops[end].sources.filter_map(link => link?.stop).filter(at => reached.has(at))
-    before = sources.filter_map(at => {
-      if plan.stops[at].call.departs.size > 1 { at } else { splits.get(at) }
-    })
+  claim every end: Size { is_last_split(result.get(end), plan, start, end) }
 
-    if before.max() is some(split) { splits[end] = split }
+  var splits = Map<Size, Size>(), reached = Set.of([start])
+  ends = destinations(plan, start)
+  for done, end in ends {
+    invariant every stop: Size {
+      reached.has(stop) == (stop == start or ends[..done].has(stop))
+    }
+
+    invariant every stop: Size {
+      if reached.has(stop) {
+        is_last_split(splits.get(stop), plan, start, stop)
+      } else {
+        not splits.has(stop)
+      }
+    }
+
+    if last_split(plan, start, end, reached, splits) is some(split) { splits[end] = split }
     reached.add(end)
   }
 
+  prove every end in 0..plan.stops.size {
+    every split in 0..plan.stops.size {
+      if is_split_between(plan, start, split, end) { plan.leads_to(start, end) }
+    }
+  } by {
+    leads_on(plan, start, split, end)
+  }
+
   splits
+}
+
+fn last_split(
+  plan: Plan,
+  start: Size,
+  end: Size,
+  reached: Set<Size>,
+  splits: Map<Size, Size>,
+) -> Size? {
+  proved require end < plan.stops.size
+  proved require every stop in 0..end { reached.has(stop) == is_reached(plan, start, stop) }
+  proved require every stop in 0..end {
+    if reached.has(stop) { is_last_split(splits.get(stop), plan, start, stop) }
+  }
+
+  claim is_last_split(result, plan, start, end)
+
+  prove every split in 0..plan.stops.size {
+    is_split_between(plan, start, split, end) == comes_by_a_source(plan, start, split, end)
+  } by {
+    splits_come_by_sources(plan, start, split, end)
+  }
+
+  sources = plan.stops[end].sources.filter_map(link => link?.stop).filter(at => reached.has(at))
+  before = sources.filter_map(at => {
+    if plan.stops[at].call.departs.size > 1 { at } else { splits.get(at) }
+  })
+
+  prove every at in sources { at < end and is_reached(plan, start, at) }
+  prove every at in sources {
+    any link in plan.stops[end].sources { link is some(source) and source.stop == at }
+  }
+
+  prove every link in plan.stops[end].sources {
+    if link is some(source) and reached.has(source.stop) { sources.has(source.stop) }
+  }
+
+  prove every split in before { split < end and comes_by_a_source(plan, start, split, end) }
+  prove every at in sources {
+    if plan.stops[at].call.departs.size > 1 {
+      before.has(at)
+    } else if splits.get(at) is some(split) {
+      before.has(split)
+    }
+  }
+
+  prove every split in 0..plan.stops.size {
+    if comes_by_a_source(plan, start, split, end) {
+      any found in before { split <= found }
+    }
+  }
+
+  before.max()
+}
+
+spec fn is_last_split(last: Size?, plan: Plan, start: Int, end: Int) -> Bool {
+  (last is some(found) and is_split_between(plan, start, found, end) or last is none)
+    and every split in 0..plan.stops.size {
+      if is_split_between(plan, start, split, end) { last is some(found) and split <= found }
+    }
+}
+
+spec fn is_split_between(plan: Plan, start: Int, split: Int, end: Int) -> Bool {
+  is_reached(plan, start, split)
+    and plan.leads_to(split, end)
+    and plan.stops[split].call.departs.size > 1
 }

@@ -66,3 +66,12 @@ test "where branches have joined again, the split that counts is the latest on e
   ])
   expect last_splits(plan, 0) == Map.of_pairs([(1, 0), (2, 1), (3, 1), (4, 1)])
 }
+
+test "of two calls at one station in the same minute, the first is boarded" {
+  plan = plan_of([
+    call("Gouda", [1], [whole(1)]),
+    call("Gouda", [1], [whole(1)]),
+    call("Woerden", [1], []),
+  ])
+  expect boarding_stop(plan, 1, "Gouda", none) == 0
+}

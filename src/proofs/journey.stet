@@ -26,6 +26,18 @@ pub proof fn is_carried(journey: Journey, id: CarriageId, start: Int, end: Int) 
   }
 }
 
+// So every stop that a carriage gets to is among the destinations.
+pub proof fn follows_the_plan(journey: Journey, id: CarriageId, start: Int, end: Int) {
+  claim if journey.carries(id, start, end) { journey.plan.leads_to(start, end) }
+  decreases end
+
+  prove every stop in 0..end {
+    if journey.carries(id, start, stop) { journey.plan.leads_to(start, stop) }
+  } by {
+    follows_the_plan(journey, id, start, stop)
+  }
+}
+
 proof fn is_single_before(journey: Journey, id: CarriageId, limit: Int) {
   require 0 <= limit <= journey.stands.size
   claim every stop in 0..limit { journey.copies_at(id, stop) <= 1 }
