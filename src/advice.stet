@@ -1,5 +1,6 @@
 // Which carriages to board for a destination, and where to stand for them.
-import ./journey { Journey, is_carried }
+import ./choice { Choice, summarize }
+import ./journey { Journey, is_carried, stand_apart }
 import ./plan { Call }
 import ./platform { Spot, Zone }
 import ./train { CarriageId }
@@ -8,7 +9,7 @@ import ./train { CarriageId }
 pub data Standing { zones: List<Zone>, is_shared: Bool }
 
 // `spots` are the carriages to board and `wrong` are the rest, as they stand at the boarding stop.
-pub data Advice { spots: List<Spot>, wrong: List<Spot>, standing: Standing }
+pub data Advice { spots: List<Spot>, wrong: List<Spot>, choice: Choice, standing: Standing }
 
 pub fn advise(journey: Journey, start: Size, end: Size) -> Advice {
   require start < end < journey.plan.stops.size
@@ -32,6 +33,11 @@ pub fn advise(journey: Journey, start: Size, end: Size) -> Advice {
   claim every spot in result.wrong { journey.spots(start).has(spot) }
   claim every spot in journey.spots(start) { result.wrong.has(spot) != result.spots.has(spot) }
 
+  // What the passenger is told to board covers the offered carriages, and no other.
+  claim every spot in journey.spots(start) {
+    result.choice.allows(spot.carriage.id) == result.spots.has(spot)
+  }
+
   // Whoever stands in a zone that isn't shared can't step into a wrong carriage.
   claim if not result.standing.is_shared {
     every zone in result.standing.zones {
@@ -52,7 +58,13 @@ pub fn advise(journey: Journey, start: Size, end: Size) -> Advice {
   spots = journey.spots(start)
   right = spots.filter(spot => is_right(spot, boarding, exits))
   wrong = spots.filter(spot => not is_right(spot, boarding, exits))
-  Advice { spots: right, wrong, standing: where_to_stand(boarding.platform.zones, right, wrong) }
+  proof stand_apart(journey, start, spots)
+  Advice {
+    spots: right,
+    wrong,
+    choice: summarize(right, wrong),
+    standing: where_to_stand(boarding.platform.zones, right, wrong),
+  }
 }
 
 // Wherever its doors are, they open, and there's platform outside them.

@@ -1,11 +1,11 @@
 // The text that a passenger reads.
 import printf
 import unicode
-import ./advice { Advice, Obstacle, Standing }
+import ./advice { Obstacle, Standing }
+import ./choice { Choice, Pick, by_unit }
 import ./diagram
 import ./journey { Disagreement, Journey }
 import ./plan { Call, Plan }
-import ./platform { Spot }
 import ./trip
 
 pub fn with_positions(journey: Journey, train: u32, start: Size) -> Text {
@@ -17,7 +17,7 @@ pub fn with_positions(journey: Journey, train: u32, start: Size) -> Text {
   for end in ends {
     call = plan.stops[end].call
     advised = advice.advise(journey, start, end)
-    board = what_to_board(advised, advice.obstacle(journey, start, end), spots)
+    board = what_to_board(advised.choice, advice.obstacle(journey, start, end))
     rows.push([call.name, call.time, zone_letters(advised.standing), board])
     if advised.standing.is_shared { has_shared_zone = true }
   }
@@ -146,33 +146,21 @@ fn zone_letters(standing: Standing) -> Text {
     .join(" ")
 }
 
-fn what_to_board(advised: Advice, obstacle: Obstacle?, whole_train: [Spot]) -> Text {
-  if advised.spots.is_empty() {
-    return match obstacle {
+fn what_to_board(choice: Choice, obstacle: Obstacle?) -> Text {
+  match choice {
+    :no_carriage => match obstacle {
       some(:doors_shut) => "none: the doors stay shut there"
       some(:out_of_reach) => "none: no carriage from here goes there"
       some(:short_platform) | none => "none: no open carriage is beside both platforms"
     }
+    :any_carriage => "any carriage"
+    :only(picks) => picks.map(pick => pick_words(pick)).join("; ")
+      + if obstacle is some(:short_platform) { " (short platform)" } else { "" }
   }
-
-  if advised.spots.size == whole_train.size { return "any carriage" }
-
-  whole_units = by_unit(whole_train)
-  units = by_unit(advised.spots).map((unit, numbers) => {
-    if numbers.size == whole_units[unit].size { return "unit {unit}" }
-    noun = if numbers.size == 1 { "carriage" } else { "carriages" }
-    "unit {unit} {noun} {numbers.join(", ")}"
-  })
-
-  units.join("; ") + if obstacle is some(:short_platform) { " (short platform)" } else { "" }
 }
 
-// The carriages' numbers under their unit's, in the diagram's order.
-fn by_unit(spots: [Spot]) -> Map<u32, List<Text>> {
-  var units = Map<u32, List<Text>>()
-  for spot in spots.sorted_by(each => each.from) {
-    units.get_or_insert(spot.carriage.id.unit, []).push("{spot.carriage.id.number}")
-  }
-
-  units
+fn pick_words(pick: Pick) -> Text {
+  numbers = pick.numbers else return "unit {pick.unit}"
+  noun = if numbers.size == 1 { "carriage" } else { "carriages" }
+  "unit {pick.unit} {noun} {numbers.map(number => "{number}").join(", ")}"
 }

@@ -10,6 +10,21 @@ pub proof fn is_never_repeated(journey: Journey, id: CarriageId, stop: Int) {
   is_single_before(journey, id, stop + 1)
 }
 
+// So an id picks out one place along the platform.
+pub proof fn stand_apart(journey: Journey, stop: Int, spots: [Spot]) {
+  require 0 <= stop < journey.stands.size
+
+  spec carriages = train.order(journey.stands[stop].arriving.flat_map(part => part))
+
+  require spots.size == carriages.size, every at, spot in spots { spot.carriage == carriages[at] }
+
+  claim spots.all_distinct(spot => spot.carriage.id)
+
+  prove every carriage in carriages { journey.copies_at(carriage.id, stop) <= 1 } by {
+    is_never_repeated(journey, carriage.id, stop)
+  }
+}
+
 pub proof fn is_carried(journey: Journey, id: CarriageId, start: Int, end: Int) {
   require 0 <= start < end < journey.stands.size
   require journey.copies_at(id, start) > 0, journey.copies_at(id, end) > 0
