@@ -6,6 +6,7 @@ import ./choice { Choice, Pick, by_unit }
 import ./diagram
 import ./journey { Disagreement, Journey }
 import ./plan { Call, Plan }
+import ./train { order }
 import ./trip
 
 pub fn with_positions(journey: Journey, train: u32, start: Size) -> Text {
@@ -103,17 +104,58 @@ fn heading(call: Call, train: u32) -> Text {
 
 // How far each unit goes, in the diagram's order.
 fn unit_endings(journey: Journey, start: Size, ends: [Size]) -> List<Text> {
-  var last_station = Map<u32, Text>()
-  for end in ends {
-    call = journey.plan.stops[end].call
-    if not call.doors_open { continue }
-    for spot in journey.spots(end) { last_station[spot.carriage.id.unit] = call.name }
-  }
-
-  by_unit(journey.spots(start)).map((unit, _) => match last_station.get(unit) {
-    some(name) => "Unit {unit} runs as far as {name}."
+  last = last_stops(journey, ends)
+  by_unit(journey.spots(start)).map((unit, _) => match last.get(unit) {
+    some(at) => "Unit {unit} runs as far as {journey.plan.stops[ends[at]].call.name}."
     none => "Unit {unit} takes no passengers from here."
   })
+}
+
+// For each unit, its last place in `ends` where the doors open.
+fn last_stops(journey: Journey, ends: [Size]) -> Map<u32, Size> {
+  require ends.all(end => end < journey.stands.size)
+  claim every unit, at in result { at < ends.size and serves(journey, unit, ends[at]) }
+  claim every unit: u32 {
+    every at, end in ends {
+      if serves(journey, unit, end) { result.get(unit) is some(last) and at <= last }
+    }
+  }
+
+  var last = Map<u32, Size>()
+  for at, end in ends {
+    invariant every unit, found in last { found < at and serves(journey, unit, ends[found]) }
+    invariant every unit: u32 {
+      every done in 0..at {
+        if serves(journey, unit, ends[done]) { last.get(unit) is some(found) and done <= found }
+      }
+    }
+
+    if not journey.plan.stops[end].call.doors_open { continue }
+    spec before = last
+    spots = journey.spots(end)
+    for done, spot in spots {
+      invariant every unit: u32 {
+        last.get(unit)
+          == if any each in spots[..done] { each.carriage.id.unit == unit } {
+            at
+          } else {
+            before.get(unit)
+          }
+      }
+
+      last[spot.carriage.id.unit] = at
+    }
+  }
+
+  last
+}
+
+spec fn serves(journey: Journey, unit: u32, stop: Size) -> Bool {
+  stop < journey.stands.size
+    and journey.plan.stops[stop].call.doors_open
+    and any carriage in order(journey.stands[stop].arriving.flat_map(part => part)) {
+      carriage.id.unit == unit
+    }
 }
 
 // What happens to the train here and further on.
