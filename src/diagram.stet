@@ -80,8 +80,15 @@ fn Span.min_width(self) -> Int { @left.size + @label.size + @right.size }
 // it's stretched to fit every label and to keep different positions apart. So two spans overlap in
 // the drawing exactly when they do on the platform.
 fn choose_columns(spans: [Span]) -> Map<Int, Int> {
+  claim every span in spans { result.has(span.from) and result.has(span.to) }
+  claim keeps_order(result)
+
   var ending_at = Map<Int, List<Span>>()
-  for span in spans {
+  for done, span in spans {
+    invariant every earlier in spans[..done] {
+      ending_at.has(earlier.from) and ending_at.has(earlier.to)
+    }
+
     _ = ending_at.get_or_insert(span.from, [])
     ending_at.get_or_insert(span.to, []).push(span)
   }
@@ -89,13 +96,25 @@ fn choose_columns(spans: [Span]) -> Map<Int, Int> {
   edges = ending_at.keys().sorted()
   (low, high) = (edges[0], edges[edges.size - 1])
   var columns = Map<Int, Int>(), column = -1
-  for edge in edges {
+  for done, edge in edges {
+    invariant keeps_order(columns)
+    invariant every earlier in edges[..done] { columns.has(earlier) }
+    invariant every earlier, given in columns {
+      done > 0 and earlier <= edges[done - 1] and given <= column
+    }
+
     column = max(column + 1, (edge - low) * usual_width / (high - low))
     for span in ending_at[edge] { column = max(column, columns[span.from] + span.min_width()) }
     columns[edge] = column
   }
 
   columns
+}
+
+spec fn keeps_order(columns: Map<Int, Int>) -> Bool {
+  every one, left in columns {
+    every other, right in columns { (one < other) == (left < right) }
+  }
 }
 
 fn draw_row(spans: [Span], columns: Map<Int, Int>) -> Text {
