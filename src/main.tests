@@ -126,6 +126,18 @@ test "a train that leaves twice is boarded by its time" {
   })
 }
 
+test "a train can't be boarded where its doors stay shut" {
+  var calls = northbound()
+  calls[2].doors_open = false
+  with_services(() => {
+    Peers.will_reply(
+      [:body(json.encode(plan.Listing { train: 1, revision: 7, calls }))],
+      [:revision(7)],
+    )
+    expect run_command("1 Gouda") == refused(1, "train 1 doesn't open its doors at Gouda")
+  })
+}
+
 test "a wrong command line exits with 2" {
   with_services(() => {
     expect run_command(each("", "1", "../1 Gouda", "1 Gouda --at noon")).exit_code == 2
@@ -241,6 +253,46 @@ test "a plan that's withdrawn before the reread isn't told" {
   with_services(() => {
     Peers.will_reply([:revision(7), :status(404)], [:revision(8)])
     expect run_command("1 Gouda") == refused(1, "there's no plan for train 1")
+  })
+}
+
+// What a service has at one read. Lagging comes first, so that it's drawn most often.
+type State = lagging | current | damaged | withdrawn
+
+fn replies(states: [State], lagging: Int) -> List<Reply> {
+  states.map(state => match state {
+    :lagging => Reply.revision(lagging)
+    :current => Reply.revision(9)
+    :damaged => Reply.body("<html>")
+    :withdrawn => Reply.status(404)
+  })
+}
+
+test "whatever the services say at each read, there are positions just if both become current" (
+  plans: [State; 3],
+  compositions: [State; 3],
+) {
+  // The last read is the first at which they don't merely disagree.
+  last = [0, 1].first_where(at => {
+    (plans[at], compositions[at]) is not (:lagging, :lagging)
+      | (:lagging, :current)
+      | (:current, :lagging)
+  }) else 2
+
+  with_services(() => {
+    Peers.will_reply(replies(plans, 7), replies(compositions, 8))
+    since = checkpoint()
+    run = run_command("1 Gouda")
+    expect since.outgoing_calls("GET /plans").size == last + 1
+    match (plans[last], compositions[last]) {
+      (:current, :current) => expect has_positions(run, 9)
+      (:withdrawn, _) => expect run == refused(1, "there's no plan for train 1")
+      (:damaged, _) if last == 0 => expect run.exit_code == 3 and run.stdout == ""
+      (:damaged, _) | (_, :lagging | :current) => {
+        expect lacks_positions(run) and run.stdout.contains("the plan and the composition disagree")
+      }
+      else => expect lacks_positions(run) and run.stdout.contains("composition isn't available")
+    }
   })
 }
 
