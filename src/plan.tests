@@ -87,6 +87,17 @@ fn read_call(members: Str) -> Call? {
   json.try_decode<Call>("\{{place}, {platform}, {members}}")
 }
 
+// These have defaults, so a name that slipped would give wrong advice and no error.
+test "a call's optional fields are read by the names in README.md" {
+  found = read_call(
+    `"doors_open": false, "arrives": [{"train": 1}, {"train": 2, "opposite": true}], `
+      + `"departs": [{"train": 3, "units": 2, "reverses": true}, {"units": 1}]`
+  ) else panic("it's a valid call")
+  expect (found.doors_open, found.front, found.facing) == (false, -5, :end)
+  expect found.arrives == [Arrival { train: 1 }, Arrival { train: 2, is_opposite: true }]
+  expect found.departs == [Departure { ..part(3, 2), reverses: true }, part(none, 1)]
+}
+
 test "a call needs a train, and a split needs every part's size" {
   arrives = `"arrives": [{"train": 1}], `
   expect read_call(`"arrives": []`) is none
