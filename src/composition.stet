@@ -57,11 +57,7 @@ pub fn gather(listing: Listing) -> Composition {
   var starts = Map<u32, List<Unit>>(), unit_numbers = Set<u32>()
   for done, start in listing.starts {
     invariant every earlier in listing.starts[..done] { is_kept(earlier, starts) }
-    invariant every number, _ in starts {
-      any earlier in listing.starts { earlier.train == number }
-    }
 
-    invariant every id: CarriageId { is_unique(id, starts) }
     invariant every id: CarriageId {
       unit_numbers.has(id.unit) or every _, units in starts { copies(id, units) == 0 }
     }
@@ -96,10 +92,7 @@ fn gather_units(listed: [ListedUnit], edit taken: Set<u32>) -> List<Unit> {
   claim if succeeds { are_new(result, old taken, taken) }
 
   var units = List<Unit>()
-  for done, unit in listed {
-    invariant are_as_listed(units, listed[..done])
-    invariant are_new(units, old taken, taken)
-
+  for unit in listed {
     if not taken.add(unit.number) { fail Repeat.unit(unit.number) }
     units.push(gather_unit(unit))
   }

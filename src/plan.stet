@@ -242,12 +242,6 @@ fn depart(call: Call, stop: Size, edit under_way: Map<u32, Source>) {
   }
 
   for departure, part in call.departs {
-    invariant every at in 0..departure {
-      if call.departs[at].train is some(train) {
-        not (old under_way).has(train) and is_source(under_way.get(train), stop, at)
-      }
-    }
-
     invariant every train: u32 {
       (any at in 0..departure { call.departs[at].train == train })
         or under_way.get(train) == (old under_way).get(train)

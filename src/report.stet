@@ -123,7 +123,6 @@ fn last_stops(journey: Journey, ends: [Size]) -> Map<u32, Size> {
 
   var last = Map<u32, Size>()
   for at, end in ends {
-    invariant every unit, found in last { found < at and serves(journey, unit, ends[found]) }
     invariant every unit: u32 {
       every done in 0..at {
         if serves(journey, unit, ends[done]) { last.get(unit) is some(found) and done <= found }

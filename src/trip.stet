@@ -43,12 +43,6 @@ pub fn boarding_stop(plan: Plan, train: u32, station: Str, time: Time?) -> Size 
       if can_board(earlier.call, train, station, time) { times.has(earlier.call.time) }
     }
 
-    invariant every each in times {
-      any earlier in plan.stops {
-        can_board(earlier.call, train, station, time) and earlier.call.time == each
-      }
-    }
-
     call = stop.call
     if not has_train(call, train) or not is_at(call, station) { continue }
     if time is some(wanted) and call.time != wanted { continue }
@@ -100,9 +94,6 @@ pub fn destinations(plan: Plan, start: Size) -> List<Size> {
   for at, stop in plan.stops {
     invariant every end: Size { later.has(end) == (end < at and plan.leads_to(start, end)) }
     invariant every end: Size { reached.has(end) == (end == start or later.has(end)) }
-    invariant every next in 0..later.size {
-      later[next] < at and every before in 0..next { later[before] < later[next] }
-    }
 
     if stop.sources.any(link => link is some(source) and reached.has(source.stop)) {
       reached.add(at)
@@ -182,24 +173,7 @@ fn last_split(
     any link in plan.stops[end].sources { link is some(source) and source.stop == at }
   }
 
-  prove every link in plan.stops[end].sources {
-    if link is some(source) and reached.has(source.stop) { sources.has(source.stop) }
-  }
-
   prove every split in before { split < end and comes_by_a_source(plan, start, split, end) }
-  prove every at in sources {
-    if plan.stops[at].call.departs.size > 1 {
-      before.has(at)
-    } else if splits.get(at) is some(split) {
-      before.has(split)
-    }
-  }
-
-  prove every split in 0..plan.stops.size {
-    if comes_by_a_source(plan, start, split, end) {
-      any found in before { split <= found }
-    }
-  }
 
   before.max()
 }

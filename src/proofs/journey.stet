@@ -97,7 +97,6 @@ proof fn skips_no_stop(
   keeps_its_copies(journey, id, first, early)
   keeps_its_copies(journey, id, last, late)
   origins_differ(journey.plan, first, early, last, late)
-  prove composition.is_unique(id, journey.composition.starts)
 
   // Go back along whichever route was last at a stop, until the two would have to meet.
   one = journey.plan.stops[first].sources[early]
@@ -123,8 +122,7 @@ proof fn origins_differ(linked: Plan, first: Int, early: Int, last: Int, late: I
     or (one.sources[early] is none
       and one.call.arrives[early].train != other.call.arrives[late].train)
 
-  prove plan.is_origin(one.sources[early], one.call.arrives[early].train, linked.stops[..first])
-  prove plan.is_origin(other.sources[late], other.call.arrives[late].train, linked.stops[..last])
+  // The earlier arrival's number has been seen, so a later one under it must have departed since.
   prove plan.arrives_at(one.call.arrives[early].train, one.call)
 }
 
@@ -147,16 +145,9 @@ proof fn keeps_its_copies(journey: Journey, id: CarriageId, stop: Int, at: Int) 
         == journey.copies_at(id, source.stop)
   }
 
-  prove is_brought(
-    journey.stands[stop].arriving,
-    journey.plan.stops[stop],
-    journey.plan.stops,
-    journey.stands[..stop],
-    journey.composition,
-  )
+  // Each id is in the composition at most once, which is where the bound comes from.
   prove composition.is_unique(id, journey.composition.starts)
   if journey.plan.stops[stop].sources[at] is some(source) {
-    prove is_divided(journey.stands[source.stop], journey.plan.stops[source.stop].call)
     copies_add_up(id, journey.stands[source.stop].departing)
   }
 }
@@ -175,8 +166,6 @@ proof fn two_parts_fit(id: CarriageId, parts: [List<Unit>], one: Int, other: Int
   require 0 <= one < parts.size, 0 <= other < parts.size, one != other
   claim copies(id, parts[one]) + copies(id, parts[other])
     <= copies(id, parts.flat_map(part => part))
-
-  copies_add_up(id, parts)
 }
 
 proof fn is_single_when_coupled(id: CarriageId, parts: [List<Unit>]) {

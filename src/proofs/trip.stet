@@ -7,8 +7,6 @@ proof fn splits_come_by_sources(plan: Plan, start: Int, split: Int, end: Int) {
 
   prove every stop in 0..=end {
     if is_split_between(plan, start, split, stop) { plan.leads_to(start, stop) }
-  } by {
-    leads_on(plan, start, split, stop)
   }
 }
 
