@@ -71,20 +71,47 @@ begins in the plan. A unit has a `number` and `carriages`, and a carriage has a 
 and `closed` if passengers can't use it. Both lists go from front to rear.
 
 ## What's proved and what's tested
-**Proved,** for every plan and composition:
+**Proved,** for every plan and composition that's accepted:
+- A plan keeps the service's revision and calls. Each arrival comes from the latest departure under its
+  number, and only starts afresh if no earlier call has that number. Each departure that has a number
+  leads to exactly one arrival.
+- A composition keeps the service's revision and trains, the order of their units and carriages, and
+  each carriage's number, length and whether it's closed. No two carriages have the same unit and number.
+- Units are only followed for a plan and a composition of the same revision, whose unit counts match
+  at every split.
 - A reversal exactly reverses the carriages. A split or a coupling loses, repeats and shuffles none.
 - Each part of a train arrives with the units that it started or departed with, turned round exactly
   when the plan says so, and its carriages stand end to end behind the front.
 - A carriage is recommended if, and only if, it's in the train both here and at the destination, isn't
   closed, and is wholly beside the platform at both, at stops where the doors open.
-- No other carriage reaches into a recommended zone, unless that zone is marked as shared (`*`).
-- Units are only followed for a plan and a composition of the same revision, whose unit counts match
-  at every split. Positions come from nothing else.
+- Whoever stays in a recommended carriage is carried from here to the destination, stop by stop.
+- The choice of any carriage, whole units or numbered carriages covers every recommended carriage, and
+  no other in the train.
+- The zones named are just those that have the middle of a recommended carriage, and that no other
+  carriage reaches into. Only if there are none, they're all that have such a middle, marked as shared.
+- The boarding stop has the train, station and time that were asked for, its doors open, and a part
+  goes on. If the plan has such a stop, it's only refused when there's another at a different time.
+- The destinations are just the stops that the plan leads on to, which include all that a carriage gets
+  to. The split found for each is the last on the way there, and none is found only if there's none.
+- The stop found as a unit's last is the last destination that it calls at with the doors open.
+- The diagram's columns keep the ends of all the pieces that are drawn in order, and different ones apart.
 
-**Checked on every run:** that no two carriages have the same unit and number, and that each departure
-leads to exactly one arrival. The proofs rely on these for "in the train at both" to mean "gets there".
+**Where the proofs stop.** They begin once the JSON has been read, and end at those answers, before
+they're put into words or drawn. They don't say that a sound plan or composition is accepted, or that
+the program can't panic or run out of memory.
 
-**Only tested:** those two checks, that services which agree do get positions, finding the boarding stop
-and the destinations, that a zone is named where there is one, reading the JSON, the rereads, and all
-of the printed text and the diagram. The recommendations are also compared with a separate model
-railway on generated journeys, and the whole command is run against fake services that lag and fail.
+**Checked on every run,** as the answers are read: that each is for the train that was asked for, that
+each train departs and arrives by turns, that no train, unit or carriage is listed twice, that zones are
+in order and on their platform, that no train or unit is empty, that every length is above zero, and
+that a split gives each part's size. An answer that fails isn't used.
+
+**Only tested:**
+- The printed text, including the reason for having no carriage and "(short platform)". On generated
+  journeys, each report is read back and compared with a separate model railway. That couples two
+  trains or divides one in two at a call, so anything larger has only fixed examples.
+- The drawing. It's read back too, to check that each carriage is above the zones that it stands in,
+  and below its unit's number and an arrow that points the right way.
+- That sound plans and compositions are accepted, and that services which agree do get positions.
+- The rereads, the exit codes, and that advice without positions names no carriage and says why. The
+  whole command is run against fake services that lag and fail.
+- Reading the JSON, and matching a station's code or name.
