@@ -80,6 +80,31 @@ test "a unit runs as far as the last stop where the doors open" {
   expect reported(calls, trains, 4).contains("Unit 40 takes no passengers from here.")
 }
 
+// The model railway never has more than two parts at a call.
+test "three trains can be coupled, and divide in three" {
+  calls = [
+    call("Weert", [3, 1, 2], [whole(1)]),
+    call("Sittard", [1], [part(1, 1), part(2, 1), part(3, 1)]),
+    call("Maastricht", [1], []),
+    call("Heerlen", [2], []),
+    call("Aachen", [3], []),
+  ]
+  expect reported(calls, [[unit(40, 2)], [unit(50, 2)], [unit(60, 2)]], 0).ends_with("""
+    Unit 60 runs as far as Maastricht.
+    Unit 40 runs as far as Heerlen.
+    Unit 50 runs as far as Aachen.
+    Trains 1 and 2 and 3 are coupled here.
+    The train divides at Sittard.
+
+    To          Time   Zone   Board
+    Sittard     10:00  A B C  any carriage
+    Maastricht  10:00  A      unit 60
+    Heerlen     10:00  B      unit 40
+    Aachen      10:00  C      unit 50
+
+    """)
+}
+
 test "a station's name can't control the terminal or add a line" {
   calls = [call("Zw\u{1b}[2J", [1], [whole(1)]), call("Me\nforged", [1], [])]
   text = reported(calls, [[unit(40, 2)]], 0)
