@@ -256,6 +256,29 @@ test "a plan that's withdrawn before the reread isn't told" {
   })
 }
 
+test "services that agree by going back to an older revision give no positions" {
+  with_services(() => {
+    gone_back: List<Reply> = [:revision(8), :revision(7)]
+    behind: List<Reply> = [:revision(7)]
+    if each(true, false) {
+      Peers.will_reply(gone_back, behind)
+    } else {
+      Peers.will_reply(behind, gone_back)
+    }
+
+    run = run_command("1 Gouda")
+    expect lacks_positions(run) and run.stdout.contains("may be out of date")
+  })
+}
+
+test "a plan that's known to be behind is told as such, even if the composition is then lost" {
+  with_services(() => {
+    Peers.will_reply([:revision(7)], [:revision(8), :status(each(404, 503))])
+    run = run_command("1 Gouda")
+    expect lacks_positions(run) and run.stdout.contains("may be out of date")
+  })
+}
+
 // What a service has at one read. Lagging comes first, so that it's drawn most often.
 type State = lagging | current | damaged | withdrawn
 
