@@ -279,41 +279,49 @@ test "a plan that's known to be behind is told as such, even if the composition 
   })
 }
 
-// What a service has at one read. Lagging comes first, so that it's drawn most often.
-type State = lagging | current | damaged | withdrawn
+// What a service has at one read. Its revisions may come in any order.
+type State = at(Int) | damaged | withdrawn
 
-fn replies(states: [State], lagging: Int) -> List<Reply> {
+fn each_state() -> State { each(State.at(7), :at(8), :at(9), :damaged, :withdrawn) }
+
+fn replies(states: [State]) -> List<Reply> {
   states.map(state => match state {
-    :lagging => Reply.revision(lagging)
-    :current => Reply.revision(9)
+    :at(revision) => Reply.revision(revision)
     :damaged => Reply.body("<html>")
     :withdrawn => Reply.status(404)
   })
 }
 
-test "whatever the services say at each read, there are positions just if both become current" (
-  plans: [State; 3],
-  compositions: [State; 3],
-) {
-  // The last read is the first at which they don't merely disagree.
-  last = [0, 1].first_where(at => {
-    (plans[at], compositions[at]) is not (:lagging, :lagging)
-      | (:lagging, :current)
-      | (:current, :lagging)
-  }) else 2
+// The last of these plans is in doubt if a newer revision has been seen, or the composition that's
+// read with it has another.
+fn is_in_doubt(plans: [State], compositions: [State]) -> Bool {
+  some(:at(planned)) = plans.last() else return false
+  (plans + compositions).any(state => state is :at(seen) and seen > planned)
+    or (compositions.last() is some(:at(composed)) and composed != planned)
+}
 
+test "whatever the services say at each read, there are positions just if both reach the newest" {
+  var plans: List<State> = [each_state()], compositions: List<State> = [each_state()]
+  while plans.size < 3 and is_in_doubt(plans, compositions) {
+    plans.push(each_state())
+    compositions.push(each_state())
+  }
+
+  last = plans.size - 1
+  is_disputed = is_in_doubt(plans, compositions) or plans[last] is :damaged
   with_services(() => {
-    Peers.will_reply(replies(plans, 7), replies(compositions, 8))
+    Peers.will_reply(replies(plans), replies(compositions))
     since = checkpoint()
     run = run_command("1 Gouda")
     expect since.outgoing_calls("GET /plans").size == last + 1
     match (plans[last], compositions[last]) {
-      (:current, :current) => expect has_positions(run, 9)
       (:withdrawn, _) => expect run == refused(1, "there's no plan for train 1")
       (:damaged, _) if last == 0 => expect run.exit_code == 3 and run.stdout == ""
-      (:damaged, _) | (_, :lagging | :current) => {
+      _ if is_disputed => {
         expect lacks_positions(run) and run.stdout.contains("the plan and the composition disagree")
+        expect run.stdout.contains("The stops below may be out of date.")
       }
+      (_, :at(revision)) => expect has_positions(run, revision)
       else => expect lacks_positions(run) and run.stdout.contains("composition isn't available")
     }
   })

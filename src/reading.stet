@@ -25,6 +25,12 @@ type Answer = given(composition.Composition) | failed(services.Failure)
 // One service usually hears of a change a moment before the other, so if they disagree we wait and
 // read again. We read both, since either may have moved on in the meantime.
 pub fn read_until_agreed(sources: Services, train: u32) -> Reading {
+  // No plan is passed off as sound once either service has told of a newer revision.
+  claim if succeeds and result is not :disagreed(_, _) {
+    every Services.plan returned given { given.revision <= result.plan().revision }
+      and every Services.composition returned given { given.revision <= result.plan().revision }
+  }
+
   var latest = read_both(sources, train)
   for _ in 1..max_reads {
     if latest is not :disagreed(_, _) or tasks.sleep(pause) is not :woke { break }
