@@ -7,6 +7,9 @@
   beside it. One that overhangs a little is left out, even if its doors would just fit.
 - **Do the services disagree if their revisions match but their units don't add up?** Here they do,
   so that also leads to a reread, and then to advice without positions.
+- **Do revisions only go up?** Here they do. So once either service has given a newer revision, an older
+  plan gets no positions in that run, even if both services go back to it. If numbers can be reused or
+  withdrawn, that's too cautious.
 
 ## Rules that must always hold
 1. I'm never sent to a carriage that doesn't reach my destination.
@@ -16,6 +19,7 @@
 4. A split or a coupling never loses, repeats or shuffles a carriage.
 5. If I'm told to stand in a zone, with no warning, every carriage in that zone is right for me.
 6. While the two services disagree, I'm given no positions, and I'm told so.
+7. A plan is never passed off as sound once either service has given a newer revision.
 
 ## Other rules
 - A carriage counts as being in the zone that has its middle. Zones that a wrong carriage reaches into

@@ -39,7 +39,8 @@ It prints this. An arrow points the way that its unit will leave, and a dotted u
     Groningen            12:42  B        unit 4011
 
 If the services disagree, both are read again after a second, up to three reads in all. If they still
-do, or there's no usable composition, the advice has no positions, and says why.
+do, or there's no usable composition, the advice has no positions, and says why. A plan that's
+older than any answer in the same run counts as a disagreement too.
 
 | Exit code | Meaning |
 |-|-|
@@ -79,6 +80,7 @@ and `closed` if passengers can't use it. Both lists go from front to rear.
   each carriage's number, length and whether it's closed. No two carriages have the same unit and number.
 - Units are only followed for a plan and a composition of the same revision, whose unit counts match
   at every split.
+- Unless the rereads end in a disagreement, no usable answer had a newer revision than the plan that's told.
 - A reversal exactly reverses the carriages. A split or a coupling loses, repeats and shuffles none.
 - Each part of a train arrives with the units that it started or departed with, turned round exactly
   when the plan says so, and its carriages stand end to end behind the front.

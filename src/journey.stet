@@ -89,6 +89,7 @@ pub spec fn Journey.copies_at(self, id: CarriageId, stop: Int) -> Int {
 
 pub type Disagreement =
   | revisions(plan: Int, composition: Int)
+  | superseded(plan: Int, newest: Int)
   | no_units(train: u32)
   | unplanned(train: u32)
   | wrong_count(station: Text)

@@ -31,12 +31,13 @@ pub fn read_until_agreed(sources: Services, train: u32) -> Reading {
       and every Services.composition returned given { given.revision <= result.plan().revision }
   }
 
-  var latest = read_both(sources, train)
+  var newest = Int.min_value()
+  var latest = read_both(sources, train, edit newest)
   for _ in 1..max_reads {
     if latest is not :disagreed(_, _) or tasks.sleep(pause) is not :woke { break }
 
     // If the planner is down now, its last plan still stands. If it has withdrawn it, it doesn't.
-    latest = read_both(sources, train) catch services.Failure(:unusable(why)) {
+    latest = read_both(sources, train, edit newest) catch services.Failure(:unusable(why)) {
       Log.line("which-carriage: can't reread the plan: {why}")
       break
     }
@@ -45,17 +46,28 @@ pub fn read_until_agreed(sources: Services, train: u32) -> Reading {
   latest
 }
 
-// Only fails if there's no plan, since a plan alone is still worth telling.
-fn read_both(sources: Services, train: u32) -> Reading {
+// Only fails if there's no plan, since a plan alone is still worth telling. `newest` is the highest
+// revision that either service has given so far.
+fn read_both(sources: Services, train: u32, edit newest: Int) -> Reading {
   (plan, answer) = tasks.all(
     () => sources.plan(train),
     () => Answer.given(sources.composition(train)) catch failure { Answer.failed(failure) },
   )
 
-  match answer {
+  newest = max(newest, plan.revision)
+  if answer is :given(listed) { newest = max(newest, listed.revision) }
+
+  reading = match answer {
     :given(listed) => Reading.agreed(journey.follow(plan, listed)) catch disagreement {
-      Reading.disagreed(plan, disagreement)
+      return :disagreed(plan, disagreement)
     }
-    :failed(failure) => :plan_only(plan, failure)
+    :failed(failure) => Reading.plan_only(plan, failure)
   }
+
+  // A service that goes down, or falls back to an old revision, doesn't undo the change it told of.
+  if plan.revision < newest {
+    return :disagreed(plan, :superseded(plan: plan.revision, newest: newest))
+  }
+
+  reading
 }

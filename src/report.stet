@@ -77,6 +77,8 @@ fn apology(disagreement: Disagreement?) -> List<Text> {
   detail = match found {
     :revisions(planned, composed) =>
       "The plan is at revision {planned}, and the composition at {composed}."
+    :superseded(planned, newest) =>
+      "The plan is at revision {planned}, and a service has already been at {newest}."
     :no_units(train) => "The composition has no units for train {train}."
     :unplanned(train) =>
       "The composition has units for train {train}, which the plan doesn't start."

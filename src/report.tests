@@ -138,6 +138,7 @@ test "without positions, it says why, and still warns of a split" {
 test "every reason for having no positions is given" {
   cases: List<(Disagreement?, Text)> = [
     (none, "composition isn't available"),
+    (:superseded(plan: 7, newest: 8), "revision 7, and a service has already been at 8"),
     (:no_units(train: 2), "no units for train 2"),
     (:unplanned(train: 9), "units for train 9, which the plan doesn't start"),
     (:wrong_count(station: "Zwolle"), "different numbers of units at Zwolle"),
