@@ -279,6 +279,17 @@ test "a plan that's known to be behind is told as such, even if the composition 
   })
 }
 
+test "a refusal from a disputed plan says that the plan may be out of date" {
+  with_services(() => {
+    Peers.will_reply([:revision(7)], [:revision(8)])
+    expect run_command("1 Groningen") == CommandResult {
+      exit_code: 1,
+      stderr: "which-carriage: train 1 ends at Groningen\n"
+        + "which-carriage: that may be out of date, because the plan and the composition disagree\n",
+    }
+  })
+}
+
 // What a service has at one read. Its revisions may come in any order.
 type State = at(Int) | damaged | withdrawn
 
