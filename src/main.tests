@@ -290,6 +290,29 @@ test "a refusal from a disputed plan says that the plan may be out of date" {
   })
 }
 
+test "whatever is asked, the answer tells of a disagreement just if there is one" {
+  var calls = northbound()
+  calls[0] = plan.Call { ..calls[0], name: "Gouda", time: "09:15" }
+  calls[3].doors_open = false
+  planned = Reply.body(json.encode(plan.Listing { train: 1, revision: 7, calls }))
+  misfit = Reply.body(json.encode(composition.Listing { train: 1, revision: 7, starts: [] }))
+  (composed, disagrees) = each(
+    (Reply.revision(7), false),
+    (Reply.status(404), false),
+    (Reply.revision(6), true),
+    (Reply.revision(8), true),
+    (misfit, true),
+  )
+
+  stations = calls.map(call => call.station) + ["Gouda", "Breda"]
+  question = "1 {stations[each(0..stations.size)]}{each("", " --at 10:00", " --at 11:00")}"
+  with_services(() => {
+    Peers.will_reply([planned], [composed])
+    run = run_command(question)
+    expect (run.stdout + run.stderr).contains("the plan and the composition disagree") == disagrees
+  })
+}
+
 // What a service has at one read. Its revisions may come in any order.
 type State = at(Int) | damaged | withdrawn
 
