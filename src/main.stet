@@ -43,7 +43,14 @@ fn run(options: Options) -> Exit {
   }
 
   start = trip.boarding_stop(found.plan(), options.train, options.station, options.at) catch e {
-    return complain(:no_such_departure, refusal(e, found.plan(), options))
+    exit = complain(:no_such_departure, refusal(e, found.plan(), options))
+    if found is :disagreed(_, _) {
+      Log.line(
+        "which-carriage: that may be out of date, because the plan and the composition disagree"
+      )
+    }
+
+    return exit
   }
 
   if found is :plan_only(_, failure) {
