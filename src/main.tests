@@ -114,6 +114,20 @@ test "if the station or the time isn't found, the train's calls are listed" {
   })
 }
 
+test "the list of a long train's calls isn't cut short" {
+  var calls = List.filled_by(60, at => samples.call("Station {at}", [1], [samples.whole(1)]))
+  calls.push(samples.call("Terminus", [1], []))
+  listed = calls.map(call => "{call.name} ({call.station}) 10:00").join(", ")
+  with_services(() => {
+    Peers.will_reply(
+      [:body(json.encode(plan.Listing { train: 1, revision: 7, calls }))],
+      [:status(404)],
+    )
+    expect run_command("1 Breda").stderr
+      == "which-carriage: train 1 has no such call. Its calls are \"{listed}\"\n"
+  })
+}
+
 test "a train that leaves twice is boarded by its time" {
   var calls = northbound()
   calls[0] = plan.Call { ..calls[0], name: "Gouda", time: "09:15" }
