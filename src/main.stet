@@ -4,6 +4,8 @@
 import cli
 import client
 import io
+import printf
+import system
 import ./plan { Plan, Time }
 import ./reading { Reading }
 import ./report
@@ -77,13 +79,19 @@ fn refusal(reason: NoBoarding, plan: Plan, options: Options) -> LogLine {
   match reason {
     :no_call => {
       calls = trip.calls_of(plan, train).map(call => "{call.name} ({call.station}) {call.time}")
-      "train {train} has no such call. Its calls are {calls.join(", ")}"
+      "train {train} has no such call. Its calls are {whole_list(calls)}"
     }
     :ends_here => "train {train} ends at {station}"
     :doors_shut => "train {train} doesn't open its doors at {station}"
     :several(times) =>
-      "train {train} leaves {station} more than once, so give --at one of {times.join(", ")}"
+      "train {train} leaves {station} more than once, so give --at one of {whole_list(times)}"
   }
+}
+
+// Text that goes straight into a LogLine is cut at 1,000 bytes.
+fn whole_list(items: [Text]) -> LogLine {
+  listed = printf.replace_control_chars(items.join(", "))
+  "\"{system.unquoted_line(listed)}\""
 }
 
 fn complain(exit: Exit, message: LogLine) -> Exit {

@@ -128,6 +128,18 @@ test "the list of a long train's calls isn't cut short" {
   })
 }
 
+test "a name in the list of calls can't control the terminal or add a line" {
+  var calls = northbound()
+  calls[0].name = "Ro\u{1b}[2J\nforged"
+  with_services(() => {
+    Peers.will_reply(
+      [:body(json.encode(plan.Listing { train: 1, revision: 7, calls }))],
+      [:revision(7)],
+    )
+    expect run_command("1 Breda").stderr.contains("are \"Ro\u{fffd}[2J\u{fffd}forged (RO) 10:00, ")
+  })
+}
+
 test "a train that leaves twice is boarded by its time" {
   var calls = northbound()
   calls[0] = plan.Call { ..calls[0], name: "Gouda", time: "09:15" }
