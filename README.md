@@ -109,8 +109,8 @@ that a split gives each part's size. An answer that fails isn't used.
 
 **Only tested:**
 - The printed text, including the reason for having no carriage and "(short platform)". On generated
-  journeys, each report is read back and compared with a separate model railway. That couples two
-  trains or divides one in two at a call, so anything larger has only fixed examples.
+  journeys, each report is read back and compared with a separate model railway. That couples up to
+  four trains at a call, and divides one into up to four.
 - The drawing. It's read back too, to check that each carriage is above the zones that it stands in,
   and below its unit's number and an arrow that points the right way.
 - That sound plans and compositions are accepted, and that services which agree do get positions.

@@ -14,22 +14,26 @@ type Steps = List<Step> where it.size <= 12
 
 // A new train has 1 to 4 units, of 1 to 3 carriages. Some of those with 3 have a closed one.
 data NewTrain { units: Few, carriages: Few }
+type NewTrains = List<NewTrain> where it.size <= 2
 data Station { length: Few, front: Few, faces_start: Bool, doors: Few, zoning: Zoning }
 
 // The zones are narrower or wider than a carriage, or there are none. They may have gaps between.
 data Zoning { width: Few, first: Few, has_gaps: Bool }
 data Joining { train: Few, is_ahead: Bool, is_opposite: Bool }
+type Joinings = List<Joining> where it.size <= 3
 
-// One call. If `cut` is inside the train, it divides there.
+// A cut comes 1 to 4 units behind the one before, and says what the part behind it does.
+data Cut { gap: Few, reverses: Bool, is_left: Bool }
+type Cuts = List<Cut> where it.size <= 3
+
+// One call. The train divides at those of the cuts that are inside it.
 data Step {
-  new_train: NewTrain?,
+  new_trains: NewTrains,
   train: Few,
   station: Station,
-  joining: Joining?,
-  cut: Few,
+  joinings: Joinings,
+  cuts: Cuts,
   front_reverses: Bool,
-  rear_reverses: Bool,
-  leaves_rear: Bool,
 }
 
 pub data Script { first: NewTrain, steps: Steps, last: Station }
@@ -73,6 +77,13 @@ fn Running.ahead_of(self, car: Car) -> List<Car> {
 
 fn unit_count(cars: [Car]) -> Int { Set.of(cars.map(car => car.unit)).size }
 
+// The carriages of the units at these positions, counting from the front.
+fn Running.units_between(self, from: Int, to: Int) -> List<Car> {
+  @cars.filter(car => {
+    from <= unit_count(@ahead_of(car).filter(other => other.unit != car.unit)) < to
+  })
+}
+
 fn zones_along(length: Int, zoning: Zoning) -> List<Zone> {
   widths = [2000, 750, 3500, 0]
   width = widths[zoning.width]
@@ -107,14 +118,14 @@ fn Railway.start(edit self, new: NewTrain) {
   @running.push(Running { number, cars, driven: 1 })
 }
 
-// Takes a train to a station, where another may join it, and returns them as they stand.
-fn Railway.arrive(edit self, pick: Int, joining: Joining?, station: Station) -> Running {
+// Takes a train to a station, where others may join it, and returns them as they stand.
+fn Railway.arrive(edit self, pick: Int, joinings: [Joining], station: Station) -> Running {
   var train = @running.remove(pick % @running.size)
   var arrives: List<Arrival> = [Arrival { train: train.number }]
-  if joining is some(join) and not @running.is_empty() {
+  for join in joinings.first_items(@running.size) {
     other = @running.remove(Int(join.train) % @running.size)
     arrival = Arrival { train: other.number, is_opposite: join.is_opposite }
-    arrives.insert(if join.is_ahead { 0 } else { 1 }, arrival)
+    arrives.insert(if join.is_ahead { 0 } else { arrives.size }, arrival)
     train.behind.add_all(other.behind)
 
     beyond = train.cars.sum(car => car.place.abs()) + other.cars.size + 1
@@ -186,19 +197,23 @@ fn Railway.send_on(edit self, number: u32?, cars: [Car], driven: Int, reverses: 
 }
 
 fn Railway.step(edit self, step: Step) {
-  if step.new_train is some(new) { @start(new) }
+  for new in step.new_trains { @start(new) }
 
   // The newest train is tried first, so that it's likely to get far.
-  train = @arrive(@running.size - 1 + step.train, step.joining, step.station)
-  rear = train.cars.filter(car => {
-    unit_count(train.ahead_of(car).filter(other => other.unit != car.unit)) > step.cut
-  })
+  train = @arrive(@running.size - 1 + step.train, step.joinings, step.station)
+  size = unit_count(train.cars)
+  var ends = List<Int>(), end = 0
+  for cut in step.cuts {
+    end += cut.gap + 1
+    if end < size { ends.push(end) }
+  }
 
-  front = train.cars.filter(car => not rear.has(car))
-  @send_on(train.number, front, train.driven, step.front_reverses)
-  if not rear.is_empty() {
-    number = if step.leaves_rear { none } else { u32(100 + @calls.size) }
-    @send_on(number, rear, train.driven, step.rear_reverses)
+  ends.push(size)
+  @send_on(train.number, train.units_between(0, ends[0]), train.driven, step.front_reverses)
+  for at in 1..ends.size {
+    cut = step.cuts[at - 1]
+    number = if cut.is_left { none } else { u32(100 * at + @calls.size) }
+    @send_on(number, train.units_between(ends[at - 1], ends[at]), train.driven, cut.reverses)
   }
 }
 
@@ -206,7 +221,7 @@ pub fn Railway.new(script: Script) -> Railway {
   var railway = Railway {}
   railway.start(script.first)
   for step in script.steps { railway.step(step) }
-  while not railway.running.is_empty() { _ = railway.arrive(0, none, script.last) }
+  while not railway.running.is_empty() { _ = railway.arrive(0, [], script.last) }
   railway
 }
 

@@ -80,7 +80,6 @@ test "a unit runs as far as the last stop where the doors open" {
   expect reported(calls, trains, 4).contains("Unit 40 takes no passengers from here.")
 }
 
-// The model railway never has more than two parts at a call.
 test "three trains can be coupled, and divide in three" {
   calls = [
     call("Weert", [3, 1, 2], [whole(1)]),
@@ -252,11 +251,12 @@ fn true_changes(here: Visit, ahead: [Visit]) -> List<Text> {
   var sentences = List<Text>()
   for visit in [here] + ahead {
     place = if visit.name == here.name { "here" } else { "at {visit.name}" }
-    if visit.arrived is [one, other] {
-      sentences.push("Trains {min(one, other)} and {max(one, other)} are coupled {place}.")
+    if visit.arrived.size > 1 {
+      numbers = visit.arrived.sorted().map(number => "{number}")
+      sentences.push("Trains {numbers.join(" and ")} are coupled {place}.")
     }
 
-    if visit.parts_sent == 2 { sentences.push("The train divides {place}.") }
+    if visit.parts_sent > 1 { sentences.push("The train divides {place}.") }
     for train in visit.reversed.sorted() { sentences.push("Train {train} reverses {place}.") }
   }
 
@@ -295,7 +295,7 @@ test "without positions, every stop is told with the last split before it, and n
       row: List<Text> = [
         there.name,
         there.time,
-        match on_the_way.filter(at => railway.visits[at].parts_sent == 2).max() {
+        match on_the_way.filter(at => railway.visits[at].parts_sent > 1).max() {
           _ if not there.doors_open => "the doors stay shut there"
           some(split) => "ask which part goes there: the train divides at Station {split}"
           none => "the train doesn't divide on the way"
