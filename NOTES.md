@@ -10,6 +10,15 @@
 - **Do revisions only go up?** Here they do. So once either service has given a newer revision, an older
   plan gets no positions in that run, even if both services go back to it. If numbers can be reused or
   withdrawn, that's too cautious.
+- **Should an answer with an unknown field be refused?** Here the field is ignored, so that a service
+  can add some. But then a misspelt `reverses`, `opposite`, `doors_open` or `closed` takes its default,
+  and the advice can name the wrong end of the train with no warning.
+- **How large can a plan and a train be?** Here the only limit is 16 MiB an answer. Time and memory grow
+  with calls times carriages, and 4,000 of each take 1.3 GB, so a faulty service could exhaust memory.
+- **What if a train leaves one station twice in the same minute?** `--at` can't choose, so the advice is
+  for the first call, whose platform it names. The alternative is to print both.
+- **Is "Unit 40 runs as far as Assen" a recommendation?** Here it isn't, so it's said even if the unit
+  is closed or stops off the platform there. Only the table says what to board.
 
 ## Rules that must always hold
 1. I'm never sent to a carriage that doesn't reach my destination.
@@ -29,7 +38,7 @@
 - A destination is a call and not a station, so a station that's called at twice has two rows.
 - Where trains join or divide, any of their numbers finds the call. Elsewhere, only the number that the
   plan gives there does.
-- If a train leaves one station twice in the same minute, the advice is for the first of those calls.
+- STATION matches codes and names alike. If it's one call's code and another's name, `--at` chooses.
 - Each call to a service is tried up to three times, for 5 s each.
 - If the planner is down at a reread, its last plan is told without positions. If it has withdrawn the
   plan, there's no advice.

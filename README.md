@@ -39,8 +39,8 @@ It prints this. An arrow points the way that its unit will leave, and a dotted u
     Groningen            12:42  B        unit 4011
 
 If the services disagree, both are read again after a second, up to three reads in all. If they still
-do, or there's no usable composition, the advice has no positions, and says why. A plan that's
-older than any answer in the same run counts as a disagreement too.
+do, or there's no usable composition, the advice has no positions, and says why. It counts as a
+disagreement too if either service gave a newer revision than the plan's at an earlier read.
 
 | Exit code | Meaning |
 |-|-|
@@ -80,7 +80,8 @@ and `closed` if passengers can't use it. Both lists go from front to rear.
   each carriage's number, length and whether it's closed. No two carriages have the same unit and number.
 - Units are only followed for a plan and a composition of the same revision, whose unit counts match
   at every split.
-- Unless the rereads end in a disagreement, no usable answer had a newer revision than the plan that's told.
+- Unless the reads end in a disagreement, no usable answer among them has a newer revision than the plan
+  that's used.
 - A reversal exactly reverses the carriages. A split or a coupling loses, repeats and shuffles none.
 - Each part of a train arrives with the units that it started or departed with, turned round exactly
   when the plan says so, and its carriages stand end to end behind the front.
@@ -114,6 +115,7 @@ that a split gives each part's size. An answer that fails isn't used.
 - The drawing. It's read back too, to check that each carriage is above the zones that it stands in,
   and below its unit's number and an arrow that points the right way.
 - That sound plans and compositions are accepted, and that services which agree do get positions.
-- The rereads, the exit codes, and that advice without positions names no carriage and says why. The
-  whole command is run against fake services that lag and fail.
+- When it rereads, the exit codes, that advice without positions names no carriage and says why, and
+  that a refusal tells of a disagreement. The whole command is run against fake services that lag, fall
+  back and fail.
 - Reading the JSON, and matching a station's code or name.
