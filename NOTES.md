@@ -28,7 +28,7 @@
 4. A split or a coupling never loses, repeats or shuffles a carriage.
 5. If I'm told to stand in a zone, with no warning, every carriage in that zone is right for me.
 6. While the two services disagree, I'm given no positions, and I'm told so, even if I'm refused.
-7. A plan is never passed off as sound once either service has given a newer revision.
+7. A plan is never passed off as sound once a usable answer in that run has had a newer revision.
 
 ## Other rules
 - A carriage counts as being in the zone that has its middle. Zones that a wrong carriage reaches into
