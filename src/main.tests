@@ -24,8 +24,10 @@ Railway is Peers {
   fn respond(edit self, request: PeerRequest) -> FakeResponse {
     expect request.header("cache-control") == "no-cache"
     match request.route {
-      ["GET", "plans", "1"] if request.peer == "planner" => next_reply(edit @plans, plan_json)
-      ["GET", "compositions", "1"] if request.peer == "depot" => {
+      ["GET", "plans", "1" | "545"] if request.peer == "planner" => {
+        next_reply(edit @plans, plan_json)
+      }
+      ["GET", "compositions", "1" | "545"] if request.peer == "depot" => {
         next_reply(edit @compositions, composition_json)
       }
       else => FakeResponse { status: 404 }
@@ -400,5 +402,96 @@ test "whatever the network does, positions only come from the revision that both
       5 => expect run.stderr.contains("standard output")
       else => expect run.exit_code is 137 | 143 and not run.stdout.contains("407")
     }
+  })
+}
+
+// ## The demo, with one thing changed
+
+const demo_plan: Str = embed "../demo/plans/545"
+const demo_composition: Str = embed "../demo/compositions/545"
+
+// Replaces the first `before`, which has to be there.
+fn changed(answer: Str, before: Str, after: Str) -> Text {
+  (head, some(tail)) = answer.cut_text(before) else panic("the answer has no {before}")
+  "{head}{after}{tail}"
+}
+
+fn with_field(answer: Str, field: Str, beside: Str) -> Text {
+  changed(answer, beside, "{field}, {beside}")
+}
+
+fn run_demo(planned: Str = demo_plan, composed: Str = demo_composition) -> CommandResult {
+  Peers.will_reply([:body(planned)], [:body(composed)])
+  run_command("545 Gouda")
+}
+
+fn lacks_plan(run: CommandResult, reason: Str) -> Bool {
+  run.exit_code == 3 and run.stdout == "" and run.stderr.contains(reason)
+}
+
+fn lacks_composition(run: CommandResult, reason: Str) -> Bool {
+  lacks_positions(run)
+    and run.stdout.contains(
+      "No positions are given, because the train's composition isn't available."
+    )
+    and run.stderr.contains(reason)
+}
+
+test "a plan with a misspelt field isn't used" {
+  with_services(() => {
+    expect lacks_plan(run_demo(changed(demo_plan, "reverses", "reverse")), `reverse"`)
+  })
+}
+
+test "a plan with an unknown field at any depth isn't used" {
+  beside = each(
+    `"revision"`,
+    `"station": "UT"`,
+    `"name": "8"`,
+    `"letter": "C"`,
+    `"train": 1745}], "departs"`,
+    `"reverses"`,
+  )
+  with_services(() => {
+    expect lacks_plan(run_demo(with_field(demo_plan, `"colour": "blue"`, beside)), "colour")
+  })
+}
+
+test "a composition with an unknown field at any depth isn't used" {
+  beside = each(`"number": 1,`, `"revision"`, `"units"`, `"number": 4011`)
+  composed = with_field(demo_composition, `"Closed": true`, beside)
+  with_services(() => {
+    expect lacks_composition(run_demo(composed: composed), "Closed")
+  })
+}
+
+test "a composition with an unknown field isn't used at a reread" {
+  behind = changed(demo_composition, `"revision": 7`, `"revision": 6`)
+  misspelt = with_field(demo_composition, `"Closed": true`, `"number": 1,`)
+  with_services(() => {
+    Peers.will_reply([:body(demo_plan)], [:body(behind), :body(misspelt)])
+    expect lacks_composition(run_command("545 Gouda"), "Closed")
+  })
+}
+
+test "a plan with an unknown field at a reread leaves the last one, without positions" {
+  behind = changed(demo_plan, `"revision": 7`, `"revision": 6`)
+  misspelt = changed(demo_plan, "reverses", "reverse")
+  with_services(() => {
+    Peers.will_reply([:body(behind), :body(misspelt)], [:body(demo_composition)])
+    run = run_command("545 Gouda")
+    expect lacks_positions(run) and run.stdout.contains("Train 545 reverses at Utrecht")
+    expect run.stderr.contains(`reverse"`)
+  })
+}
+
+test "an unknown field is named even if the plan is known to be behind" {
+  ahead = changed(demo_composition, `"revision": 7`, `"revision": 8`)
+  misspelt = with_field(ahead, `"Closed": true`, `"number": 1,`)
+  with_services(() => {
+    Peers.will_reply([:body(demo_plan)], [:body(ahead), :body(misspelt)])
+    run = run_command("545 Gouda")
+    expect lacks_positions(run) and run.stdout.contains("may be out of date")
+    expect run.stderr.contains("Closed")
   })
 }
