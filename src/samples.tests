@@ -53,7 +53,11 @@ pub fn unit(number: u32, size: Size) -> ListedUnit {
 }
 
 // The units of trains 1, 2 and so on.
-pub fn composition_of(trains: [List<ListedUnit>], revision: Int = 7) -> Composition {
+pub fn listing_of(trains: [List<ListedUnit>], revision: Int = 7) -> composition.Listing {
   starts = List.filled_by(trains.size, at => ListedTrain { train: u32(at + 1), units: trains[at] })
-  composition.gather(composition.Listing { train: 1, revision, starts })
+  composition.Listing { train: 1, revision, starts }
+}
+
+pub fn composition_of(trains: [List<ListedUnit>], revision: Int = 7) -> Composition {
+  composition.gather(listing_of(trains, revision))
 }

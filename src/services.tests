@@ -1,0 +1,102 @@
+// What a service may send, tried on the text of its answer.
+import ./samples { call, part, unit }
+
+type Service = planner | compositions
+
+// Why this answer is unusable, or none if it's used.
+fn complaint(service: Service, body: Str) -> Text? {
+  url: Url = "https://railway.example"
+  sources = Services { planner: client_for(url), compositions: client_for(url) }
+  with Http = web.FakeHttp { replies: [web.reply(200, body)] } {
+    match service {
+      :planner => _ = sources.plan(1) catch failure { return "{failure}" }
+      :compositions => _ = sources.composition(1) catch failure { return "{failure}" }
+    }
+  }
+
+  none
+}
+
+// ## Fields
+
+// Every object in these has every field that README.md lists for it, so there's none to add.
+fn full_answer(service: Service) -> Text {
+  match service {
+    :planner => json.encode(plan.Listing {
+      train: 1,
+      revision: 7,
+      calls: [
+        call("Gouda", [1, 2], [part(1, 1), part(2, 1)]),
+        call("Assen", [1], []),
+        call("Meppel", [2], []),
+      ],
+    })
+    :compositions => json.encode(samples.listing_of([[unit(40, 2), unit(41, 1)], [unit(50, 1)]]))
+  }
+}
+
+// The answer with one more field, for each of its objects in turn.
+fn with_field_anywhere(service: Service, name: Str, value: Str) -> List<Text> {
+  answer = full_answer(service)
+  field = "{json.quote(name)}:{value}"
+  var answers = List<Text>()
+  for at, byte in answer.bytes {
+    if byte == '{' { answers.push("{answer[..at + 1]}{field},{answer[at + 1..]}") }
+  }
+
+  answers
+}
+
+const listed_names = "train revision calls station name time platform length_cm zones letter "
+  + "from_cm to_cm front_cm facing doors_open arrives opposite departs units reverses starts "
+  + "number carriages closed"
+
+test "an answer may have every field that README.md lists" {
+  expect Service.all.all(service => complaint(service, full_answer(service)) is none)
+  both = full_answer(:planner) + full_answer(:compositions)
+  expect listed_names.words().all(name => both.contains("\"{name}\":"))
+}
+
+test "a field from another place, or with other capitals, is refused by name" {
+  service = each(Service.all)
+  listed = listed_names.words().list()
+  name = listed[each(0..listed.size)]
+  for spelling in [copy name, name.upper_ascii()] {
+    for answer in with_field_anywhere(service, spelling, "null") {
+      expect complaint(service, answer) is some(why) and why.contains("{spelling}\"")
+    }
+  }
+}
+
+test "no field can be added anywhere, whatever its name and value" (
+  service: Service,
+  name: Text,
+  value: json.Sample,
+) {
+  for answer in with_field_anywhere(service, name, value.tree().json()) {
+    expect complaint(service, answer) is some(why)
+      and not why.chars.any(each => each.is_unsafe_to_print())
+  }
+}
+
+test "whichever field is misspelt, it's the misspelling that's named" {
+  service = each(Service.all)
+  answer = full_answer(service)
+  for at in 0..answer.size {
+    if answer.bytes[at..].starts_with(`":`) {
+      expect complaint(service, "{answer[..at]}_x{answer[at..]}") is some(why)
+        and why.contains(`_x"`)
+    }
+  }
+}
+
+// json.decode_strict would refuse all of these.
+test "a null for no items, 7.0 for 7 and half a surrogate pair are still understood" {
+  (before, after) = each(
+    (`"departs":[]`, `"departs":null`),
+    (`"revision":7`, `"revision":7.0`),
+    ("Assen", `Assen \ud83d`),
+  )
+  expect full_answer(:planner).contains(before)
+  expect complaint(:planner, full_answer(:planner).replace(before, after)) is none
+}
