@@ -10,9 +10,6 @@
 - **Do revisions only go up?** Here they do. So once either service has given a newer revision, an older
   plan gets no positions in that run, even if both services go back to it. If numbers can be reused or
   withdrawn, that's too cautious.
-- **Should an answer with an unknown field be refused?** Here the field is ignored, so that a service
-  can add some. But then a misspelt `reverses`, `opposite`, `doors_open` or `closed` takes its default,
-  and the advice can name the wrong end of the train with no warning.
 - **How large can a plan and a train be?** Here the only limit is 16 MiB an answer. Time and memory grow
   with calls times carriages, and 4,000 of each take 1.3 GB, so a faulty service could exhaust memory.
 - **What if a train leaves one station twice in the same minute?** `--at` can't choose, so the advice is
@@ -29,6 +26,7 @@
 5. If I'm told to stand in a zone, with no warning, every carriage in that zone is right for me.
 6. While the two services disagree, I'm given no positions, and I'm told so, even if I'm refused.
 7. A plan is never passed off as sound once a usable answer in that run has had a newer revision.
+8. I'm never given advice that rests on an answer with a field that the program doesn't know.
 
 ## Other rules
 - A carriage counts as being in the zone that has its middle. Zones that a wrong carriage reaches into
@@ -42,4 +40,7 @@
 - Each call to a service is tried up to three times, for 5 s each.
 - If the planner is down at a reread, its last plan is told without positions. If it has withdrawn the
   plan, there's no advice.
+- Of several unknown fields in an answer, one is named, by its first 100 bytes.
+- A refusal (exit 1) rests on the plan alone, so it doesn't say why a composition was unusable.
+- An optional list may be null, and a whole number may be written as 7.0.
 - Control characters in a name from a service are printed as U+FFFD.

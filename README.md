@@ -55,6 +55,9 @@ disagreement too if either service gave a newer revision than the plan's at an e
 demo/ has an example of each answer. Both have the `train` that was asked for and a whole-number
 `revision`, and an unknown train is a 404. Positions are in centimetres from the platform's start.
 
+An answer is unusable if it has a field that isn't listed here for that place, at any depth, and
+standard error names the field. Capitals count. So an adapter must drop whatever else its feed carries.
+
 `GET $PLANS_URL/plans/TRAIN` has the `calls` of that train and of all that join or leave it, with each
 train's calls in order. At a call, the parts are coupled, the doors open, and then the parts are split.
 
@@ -103,10 +106,10 @@ and `closed` if passengers can't use it. Both lists go from front to rear.
 they're put into words or drawn. They don't say that a sound plan or composition is accepted, or that
 the program can't panic or run out of memory.
 
-**Checked on every run,** as the answers are read: that each is for the train that was asked for, that
-each train departs and arrives by turns, that no train, unit or carriage is listed twice, that zones are
-in order and on their platform, that no train or unit is empty, that every length is above zero, and
-that a split gives each part's size. An answer that fails isn't used.
+**Checked on every run,** as the answers are read: that each is for the train that was asked for and
+has no unknown field, that each train departs and arrives by turns, that no train, unit or carriage is
+listed twice, that zones are in order and on their platform, that no train or unit is empty, that every
+length is above zero, and that a split gives each part's size. An answer that fails isn't used.
 
 **Only tested:**
 - The printed text, including the reason for having no carriage and "(short platform)". On generated
@@ -118,4 +121,5 @@ that a split gives each part's size. An answer that fails isn't used.
 - When it rereads, the exit codes, that advice without positions names no carriage and says why, and
   that a refusal tells of a disagreement. The whole command is run against fake services that lag, fall
   back and fail.
-- Reading the JSON, and matching a station's code or name.
+- Reading the JSON, and matching a station's code or name. To check that unknown fields are refused,
+  generated ones are added to each object of both answers in turn.

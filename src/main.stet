@@ -46,7 +46,7 @@ fn run(options: Options) -> Exit {
 
   start = trip.boarding_stop(found.plan(), options.train, options.station, options.at) catch e {
     exit = complain(:no_such_departure, refusal(e, found.plan(), options))
-    if found is :disagreed(_, _) {
+    if found is :disagreed(_, _, _) {
       Log.line(
         "which-carriage: that may be out of date, because the plan and the composition disagree"
       )
@@ -55,7 +55,7 @@ fn run(options: Options) -> Exit {
     return exit
   }
 
-  if found is :plan_only(_, failure) {
+  if found.failure() is some(failure) {
     Log.line("which-carriage: can't get the composition: {failure}")
   }
 
@@ -69,7 +69,7 @@ fn run(options: Options) -> Exit {
 fn advice_text(found: Reading, train: u32, start: Size) -> Text {
   match found {
     :agreed(journey) => report.with_positions(journey, train, start)
-    :disagreed(plan, disagreement) => report.without_positions(plan, train, start, disagreement)
+    :disagreed(plan, disagreement, _) => report.without_positions(plan, train, start, disagreement)
     :plan_only(plan, _) => report.without_positions(plan, train, start, none)
   }
 }
