@@ -12,8 +12,9 @@ import ./trip
 type Few = u8 where it <= 3
 type Steps = List<Step> where it.size <= 12
 
-// A new train has 1 to 4 units, of 1 to 3 carriages. Some of those with 3 have a closed one.
-data NewTrain { units: Few, carriages: Few }
+// A new train has 1 to 4 units, of 1 to 3 carriages. Some of those with 3 have a closed one, and
+// one unit may be closed altogether.
+data NewTrain { units: Few, carriages: Few, closed_unit: Few? }
 type NewTrains = List<NewTrain> where it.size <= 2
 data Station { length: Few, front: Few, faces_start: Bool, doors: Few, zoning: Zoning }
 
@@ -106,7 +107,7 @@ fn Railway.start(edit self, new: NewTrain) {
     unit = number * 10 + u32(index)
     for at in 0..size {
       length = 1000 + 500 * ((at + index) % 3)
-      is_closed = size == 3 and at == index
+      is_closed = (size == 3 and at == index) or new.closed_unit == u8(index)
       cars.push(Car { unit, number: u32(at), length, is_closed, place: cars.size })
       carriages.push(ListedCarriage { number: u32(at), length: u32(length), is_closed })
     }

@@ -80,6 +80,24 @@ test "a unit runs as far as the last stop where the doors open" {
   expect reported(calls, trains, 4).contains("Unit 40 takes no passengers from here.")
 }
 
+test "a unit is warned of if the carriages that open here aren't those that open there" {
+  var calls: List<Call> = [call("Zwolle", [1], [whole(1)]), call("Meppel", [1], [])]
+  calls[0].front = -1
+  calls[1].platform = Platform { name: "2", length: 2500 }
+  expect reported(calls, [[unit(40, 2)]], 0).contains("as far as Meppel, but don't board it")
+}
+
+test "at a station that's called at twice, a unit's line goes by the later call" {
+  var calls: List<Call> = [
+    call("Zwolle", [1], [whole(1)]),
+    call("Meppel", [1], [whole(1)]),
+    call("Meppel", [1], []),
+  ]
+  missed = each(1, 2)
+  calls[missed].front = 19_000
+  expect reported(calls, [[unit(40, 2)]], 0).contains("don't board it") == (missed == 2)
+}
+
 test "three trains can be coupled, and divide in three" {
   calls = [
     call("Weert", [3, 1, 2], [whole(1)]),
@@ -233,12 +251,31 @@ test "every row of the table sends a passenger to the right carriages and zones"
   }
 }
 
+test "a unit's line warns just if the row that it names offers none of it" (script: Script) {
+  railway = Railway(script)
+  followed = railway.followed()
+  for start in railway.boarding_stops() {
+    printed = read_paragraphs(with_positions(followed, 1, start))
+    rows = read_table(printed[3])
+    for line in printed[2].lines() {
+      (subject, some(rest)) = line.cut_text(" runs as far as ") else continue
+      (name, warning) = rest.trim_suffix(".").cut_text(", but ")
+      row = rows.first_where(each => each[0] == name) else panic("{name} has no row")
+      offered = understood(row[3], railway.visits[start])
+      expect (warning is none) == offered.any(car => subject == "Unit {car.unit}")
+    }
+  }
+}
+
 fn true_endings(here: Visit, ahead: [Visit]) -> List<Text> {
   var sentences = List<Text>()
   for car in here.cars {
     sentences.push_unique(
       match ahead.last_where(there => there.doors_open and there.find(car) is not none) {
-        some(last) => "Unit {car.unit} runs as far as {last.name}."
+        some(last) if here.right_for(last).any(right => right.unit == car.unit) =>
+          "Unit {car.unit} runs as far as {last.name}."
+        some(last) =>
+          "Unit {car.unit} runs as far as {last.name}, but don't board it for that stop."
         none => "Unit {car.unit} takes no passengers from here."
       }
     )
