@@ -14,8 +14,6 @@
   with calls times carriages, and 4,000 of each take 1.3 GB, so a faulty service could exhaust memory.
 - **What if a train leaves one station twice in the same minute?** `--at` can't choose, so the advice is
   for the first call, whose platform it names. The alternative is to print both.
-- **Is "Unit 40 runs as far as Assen" a recommendation?** Here it isn't, so it's said even if the unit
-  is closed or stops off the platform there. Only the table says what to board.
 
 ## Rules that must always hold
 1. I'm never sent to a carriage that doesn't reach my destination.
@@ -27,6 +25,7 @@
 6. While the two services disagree, I'm given no positions, and I'm told so, even if I'm refused.
 7. A plan is never passed off as sound once a usable answer in that run has had a newer revision.
 8. I'm never given advice that rests on an answer with a field that the program doesn't know.
+9. A unit's line warns me just when the table offers none of its carriages for the stop that it names.
 
 ## Other rules
 - A carriage counts as being in the zone that has its middle. Zones that a wrong carriage reaches into

@@ -38,6 +38,10 @@ It prints this. An arrow points the way that its unit will leave, and a dotted u
     Assen                12:25  B        unit 4011
     Groningen            12:42  B        unit 4011
 
+If the table offers no carriage of a unit for the call that its line names, the line is:
+
+    Unit 4011 runs as far as Groningen, but don't board it for that stop.
+
 If the services disagree, both are read again after a second, up to three reads in all. If they still
 do, or there's no usable composition, the advice has no positions, and says why. It counts as a
 disagreement too if either service gave a newer revision than the plan's at an earlier read.
@@ -92,7 +96,7 @@ and `closed` if passengers can't use it. Both lists go from front to rear.
   closed, and is wholly beside the platform at both, at stops where the doors open.
 - Whoever stays in a recommended carriage is carried from here to the destination, stop by stop.
 - The choice of any carriage, whole units or numbered carriages covers every recommended carriage, and
-  no other in the train.
+  no other in the train. A unit of the train counts as offered just if it has a recommended carriage.
 - The zones named are just those that have the middle of a recommended carriage, and that no other
   carriage reaches into. Only if there are none, they're all that have such a middle, marked as shared.
 - The boarding stop has the train, station and time that were asked for, its doors open, and a part
@@ -115,6 +119,8 @@ length is above zero, and that a split gives each part's size. An answer that fa
 - The printed text, including the reason for having no carriage and "(short platform)". On generated
   journeys, each report is read back and compared with a separate model railway. That couples up to
   four trains at a call, and divides one into up to four.
+- That a unit's line warns just when the row that it names offers none of the unit. The printed line is
+  compared with the printed row.
 - The drawing. It's read back too, to check that each carriage is above the zones that it stands in,
   and below its unit's number and an arrow that points the right way.
 - That sound plans and compositions are accepted, and that services which agree do get positions.

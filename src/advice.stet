@@ -1,5 +1,5 @@
 // Which carriages to board for a destination, and where to stand for them.
-import ./choice { Choice, summarize }
+import ./choice { Choice, has_unit, summarize }
 import ./journey { Journey, is_carried, stand_apart }
 import ./plan { Call }
 import ./platform { Spot, Zone }
@@ -36,6 +36,12 @@ pub fn advise(journey: Journey, start: Size, end: Size) -> Advice {
   // What the passenger is told to board covers the offered carriages, and no other.
   claim every spot in journey.spots(start) {
     result.choice.allows(spot.carriage.id) == result.spots.has(spot)
+  }
+
+  // A unit counts as offered just if one of its carriages is.
+  claim every spot in journey.spots(start) {
+    unit = spot.carriage.id.unit
+    result.choice.offers_some_of(unit) == has_unit(result.spots, unit)
   }
 
   // Whoever stands in a zone that isn't shared can't step into a wrong carriage.

@@ -15,12 +15,14 @@ pub fn with_positions(journey: Journey, train: u32, start: Size) -> Text {
   spots = journey.spots(start)
 
   var rows: List<List<Text>> = [["To", "Time", "Zone", "Board"]], has_shared_zone = false
+  var choices = List<Choice>()
   for end in ends {
     call = plan.stops[end].call
     advised = advice.advise(journey, start, end)
     board = what_to_board(advised.choice, advice.obstacle(journey, start, end))
     rows.push([call.name, call.time, zone_letters(advised.standing), board])
     if advised.standing.is_shared { has_shared_zone = true }
+    choices.push(advised.choice)
   }
 
   var legend = List<Text>()
@@ -33,7 +35,7 @@ pub fn with_positions(journey: Journey, train: u32, start: Size) -> Text {
   paragraphs([
     lines([heading(plan.stops[start].call, train)]),
     diagram.draw(journey, start),
-    lines(unit_endings(journey, start, ends) + changes(plan, start, ends)),
+    lines(unit_endings(journey, start, ends, choices) + changes(plan, start, ends)),
     unicode.format_table(rows, []),
     lines(legend),
   ])
@@ -104,11 +106,12 @@ fn heading(call: Call, train: u32) -> Text {
   "Train {train} at {call.name}, {call.time}, platform {call.platform.name}"
 }
 
-// How far each unit goes, in the diagram's order.
-fn unit_endings(journey: Journey, start: Size, ends: [Size]) -> List<Text> {
+// How far each unit goes, in the diagram's order. `choices` has what the table offers for each end.
+fn unit_endings(journey: Journey, start: Size, ends: [Size], choices: [Choice]) -> List<Text> {
   last = last_stops(journey, ends)
   by_unit(journey.spots(start)).map((unit, _) => match last.get(unit) {
-    some(at) => "Unit {unit} runs as far as {journey.plan.stops[ends[at]].call.name}."
+    some(at) => "Unit {unit} runs as far as {journey.plan.stops[ends[at]].call.name}"
+      + if choices[at].offers_some_of(unit) { "." } else { ", but don't board it for that stop." }
     none => "Unit {unit} takes no passengers from here."
   })
 }
