@@ -530,3 +530,47 @@ test "a closed unit comes with a warning, unless one carriage is open" {
       .contains("Unit 4011 runs as far as Groningen.\n")
   })
 }
+
+// Gives units 4011 and 4240, which have 3 and 4 carriages, more at the front.
+fn demo_with_sizes(first: Size, second: Size) -> Text {
+  var composed: Text = demo_composition
+  for (number, extra) in [(4011, first - 3), (4240, second - 4)] {
+    start = "{number}, \"carriages\": ["
+    added = List.filled_by(extra, at => "\{\"number\": {at + 5}, \"length_cm\": 2700},")
+    composed = changed(composed, start, start + added.join(""))
+  }
+
+  composed
+}
+
+test "a composition may have 500 carriages in all, and a closed one counts" {
+  one_closed = with_field(demo_with_sizes(250, 251), `"closed": true`, `"number": 4,`)
+  with_services(() => {
+    expect run_demo(composed: demo_with_sizes(250, 250)).exit_code == 0
+    expect lacks_composition(run_demo(composed: one_closed), "500 carriages")
+  })
+}
+
+test "a station's name may have 200 bytes, and is printed whole" {
+  name = "é".repeat(100)
+  with_services(() => {
+    run = run_demo(changed(demo_plan, "Assen", name))
+    expect run.exit_code == 0 and run.stdout.contains("\n{name}  12:25  B ")
+    expect lacks_plan(run_demo(changed(demo_plan, "Assen", name + "e")), "200 bytes")
+  })
+}
+
+test "an answer that's beyond a limit isn't used at a reread" {
+  with_services(() => {
+    old_plan = changed(demo_plan, `"revision": 7`, `"revision": 6`)
+    long_name = changed(demo_plan, "Assen", "e".repeat(201))
+    Peers.will_reply([:body(old_plan), :body(long_name)], [:body(demo_composition)])
+    run = run_command("545 Gouda")
+    expect lacks_positions(run) and run.stdout.contains("Assen")
+    expect run.stderr.contains("200 bytes")
+
+    old_composition = changed(demo_composition, `"revision": 7`, `"revision": 6`)
+    Peers.will_reply([:body(demo_plan)], [:body(old_composition), :body(demo_with_sizes(497, 4))])
+    expect lacks_composition(run_command("545 Gouda"), "500 carriages")
+  })
+}

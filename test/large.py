@@ -1,6 +1,5 @@
 #!/usr/bin/env python3
-# Runs the built program on a plan and a composition that are each near the 16 MiB that the HTTP
-# client accepts, and on a long journey of a long train.
+# Runs the built program on answers that are at its limits, and on some that are beyond them.
 import http.server
 import json
 import os
@@ -8,6 +7,7 @@ import subprocess
 import threading
 import time
 
+max_body = 16 << 20
 bodies = {}
 
 
@@ -24,37 +24,57 @@ threading.Thread(target=server.serve_forever, daemon=True).start()
 url = f"http://127.0.0.1:{server.server_port}"
 
 
+def name(stop, size):
+    return f"S{stop}".ljust(size, "x")
+
+
 # The train reverses at every stop, and each platform fits only its first two carriages.
-def check(stops, units):
+def ask(stops, units, unit_size, station="S0", name_size=0, body_size=0):
     calls = [
         {
-            "station": f"S{stop}", "name": f"S{stop}", "time": "10:00", "front_cm": 0,
-            "facing": "start", "platform": {"name": "1", "length_cm": 5000},
+            "station": name(stop, name_size), "name": name(stop, name_size), "time": "10:00",
+            "front_cm": 0, "facing": "start",
+            "platform": {"name": name(1, name_size), "length_cm": 5000},
             "arrives": [{"train": 1}],
             "departs": [{"train": 1, "reverses": True}] if stop < stops - 1 else [],
         }
         for stop in range(stops)
     ]
-    carriages = [{"number": number, "length_cm": 2500} for number in (1, 2, 3, 4)]
+    carriages = [{"number": number + 1, "length_cm": 2500} for number in range(unit_size)]
     train = {"train": 1, "units": [{"number": n, "carriages": carriages} for n in range(units)]}
-    bodies["/plans/1"] = json.dumps({"train": 1, "revision": 1, "calls": calls}).encode()
-    bodies["/compositions/1"] = json.dumps({"train": 1, "revision": 1, "starts": [train]}).encode()
+    for path, content in ("/plans/1", {"calls": calls}), ("/compositions/1", {"starts": [train]}):
+        bodies[path] = json.dumps({"train": 1, "revision": 1, **content}).encode().ljust(body_size)
 
     started = time.monotonic()
     settings = {**os.environ, "PLANS_URL": url, "COMPOSITIONS_URL": url}
     run = subprocess.run(
-        [os.environ["PROGRAM"], "1", "S0"], env=settings, capture_output=True, text=True
+        [os.environ["PROGRAM"], "1", station], env=settings, capture_output=True, text=True
     )
     sizes = [len(body) for body in bodies.values()]
     print(f"{stops} stops, {units} units, {sizes} bytes: {time.monotonic() - started:.1f} s")
+    return run
 
+
+def check_advice(units, unit_size, board, name_size=0, body_size=0):
+    run = ask(1000, units, unit_size, name(0, name_size), name_size, body_size)
     assert run.returncode == 0, run.stderr
-    rows = run.stdout.splitlines()[-(stops - 1):]
+    rows = run.stdout.split("\n\n")[3].splitlines()[1:]
+    assert len(rows) == 999, len(rows)
     for stop, row in enumerate(rows, start=1):
-        expected = "none: no open" if stop % 2 else "unit 0 carriages 1, 2 (short platform)"
-        assert row.startswith(f"S{stop} ") and expected in row, row
+        expected = "none: no open" if stop % 2 else f"{board} (short platform)"
+        assert row.startswith(f"{name(stop, name_size)} ") and expected in row, row
 
 
-check(stops=72_000, units=2)
-check(stops=3, units=92_000)
-check(stops=1000, units=250)
+check_advice(units=500, unit_size=1, board="unit 0; unit 1")
+check_advice(units=125, unit_size=4, board="unit 0 carriages 1, 2")
+check_advice(units=500, unit_size=1, board="unit 0; unit 1", name_size=200, body_size=max_body)
+
+# The larger of each pair is near the 16 MiB that the HTTP client accepts.
+for stops in 1001, 72_000:
+    run = ask(stops, units=2, unit_size=4)
+    assert run.returncode == 3 and run.stdout == "" and "1,000 calls" in run.stderr, run.stderr
+
+for units, unit_size in (501, 1), (92_000, 4):
+    run = ask(3, units, unit_size)
+    assert run.returncode == 4 and "500 carriages" in run.stderr, run.stderr
+    assert "No positions are given" in run.stdout, run.stdout
