@@ -1,5 +1,5 @@
 // What a service may send, tried on the text of its answer.
-import ./samples { call, part, unit }
+import ./samples { call, part, unit, whole }
 
 type Service = planner | compositions
 
@@ -99,4 +99,76 @@ test "a null for no items, 7.0 for 7 and half a surrogate pair are still underst
   )
   expect full_answer(:planner).contains(before)
   expect complaint(:planner, full_answer(:planner).replace(before, after)) is none
+}
+
+// ## Limits
+
+// A size is drawn as its distance from the limit, which a drawn size would seldom reach.
+type Excess = Int where -2 <= it <= 2
+
+fn expect_refused_if(is_beyond: Bool, found: Text?, limit: Str) {
+  if is_beyond { expect found is some(why) and why.contains(limit) } else { expect found == none }
+}
+
+fn object(members: Str) -> Text { "\{{members}}" }
+
+fn answer_with(field: Str, items: [Text]) -> Text {
+  object("\"train\":1,\"revision\":7,\"{field}\":[{items.join(",")}]")
+}
+
+test "a plan is refused just if it has over 1,000 calls, of whichever trains" {
+  (size, trains) = (each(999, 1000, 1001), each(1, 3))
+  calls = List.filled_by(size, at => {
+    train = u32(at % trains + 1)
+    json.encode(call("Weert", [train], if at < size - trains { [whole(train)] } else { [] }))
+  })
+
+  expect_refused_if(size > 1000, complaint(:planner, answer_with("calls", calls)), "1,000 calls")
+}
+
+// A unit has 1 to 100 carriages.
+data UnitSketch { size: UnitSize, is_closed: Bool, ends_train: Bool }
+type UnitSize = Int where 1 <= it <= 100
+type UnitSketches = List<UnitSketch> where it.size <= 4
+
+test "a composition is refused just if it has over 500 carriages, however they're spread" (
+  sketches: UnitSketches,
+  excess: Excess,
+) {
+  var starts = List<Text>(), units = List<Text>()
+  for at in 0..=sketches.size {
+    // One more unit makes up the total.
+    size = sketches.get(at)?.size else (500 + excess - sketches.sum(sketch => sketch.size))
+    is_closed = sketches.get(at)?.is_closed else false
+    carriages = List.filled_by(size, number => {
+      json.encode(composition.ListedCarriage { number: u32(number), length: 2500, is_closed })
+    })
+
+    units.push(object("\"number\":{at},\"carriages\":[{carriages.join(",")}]"))
+    if sketches.get(at)?.ends_train else true {
+      starts.push(object("\"train\":{at},\"units\":[{units.join(",")}]"))
+      units.clear()
+    }
+  }
+
+  found = complaint(:compositions, answer_with("starts", starts))
+  expect_refused_if(excess > 0, found, "500 carriages")
+}
+
+test "a code or a name is refused just if it has over 200 bytes, in any letters" (
+  letter: Char,
+  excess: Excess,
+) {
+  size = 200 + excess
+  text = "{letter}".repeat(size / letter.utf8_size()) + "e".repeat(size % letter.utf8_size())
+  for before in [`"GO"`, `"Gouda"`, `"1"`, `"ME"`, `"Meppel"`] {
+    answer = full_answer(:planner).replace(before, json.quote(text))
+    expect_refused_if(excess > 0, complaint(:planner, answer), "200 bytes")
+  }
+}
+
+test "a name's bytes are counted once its escapes have been read" {
+  size = each(100, 101)
+  answer = full_answer(:planner).replace("Assen", `\u00e9`.repeat(size))
+  expect_refused_if(size > 100, complaint(:planner, answer), "200 bytes")
 }
