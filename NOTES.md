@@ -10,8 +10,6 @@
 - **Do revisions only go up?** Here they do. So once either service has given a newer revision, an older
   plan gets no positions in that run, even if both services go back to it. If numbers can be reused or
   withdrawn, that's too cautious.
-- **How large can a plan and a train be?** Here the only limit is 16 MiB an answer. Time and memory grow
-  with calls times carriages, and 4,000 of each take 1.3 GB, so a faulty service could exhaust memory.
 - **What if a train leaves one station twice in the same minute?** `--at` can't choose, so the advice is
   for the first call, whose platform it names. The alternative is to print both.
 
@@ -26,6 +24,7 @@
 7. A plan is never passed off as sound once a usable answer in that run has had a newer revision.
 8. I'm never given advice that rests on an answer with a field that the program doesn't know.
 9. A unit's line warns me just when the table offers none of its carriages for the stop that it names.
+10. An answer is never refused for its size while it's within README.md's limits and 16 MiB.
 
 ## Other rules
 - A carriage counts as being in the zone that has its middle. Zones that a wrong carriage reaches into

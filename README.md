@@ -78,6 +78,14 @@ train's calls in order. At a call, the parts are coupled, the doors open, and th
 begins in the plan. A unit has a `number` and `carriages`, and a carriage has a `number`, a `length_cm`,
 and `closed` if passengers can't use it. Both lists go from front to rear.
 
+## Limits
+- A plan has 1,000 calls at most.
+- A composition has 500 carriages at most, counted over all of its trains, closed ones included.
+- A station's code, a station's name and a platform's name each have 200 bytes of UTF-8 at most.
+
+An answer beyond a limit is unusable, and standard error gives the limit that it broke. Nothing is cut
+short to fit. An answer of over 16 MiB is unusable too.
+
 ## What's proved and what's tested
 **Proved,** for every plan and composition that's accepted:
 - A plan keeps the service's revision and calls. Each arrival comes from the latest departure under its
@@ -110,10 +118,11 @@ and `closed` if passengers can't use it. Both lists go from front to rear.
 they're put into words or drawn. They don't say that a sound plan or composition is accepted, or that
 the program can't panic or run out of memory.
 
-**Checked on every run,** as the answers are read: that each is for the train that was asked for and
-has no unknown field, that each train departs and arrives by turns, that no train, unit or carriage is
-listed twice, that zones are in order and on their platform, that no train or unit is empty, that every
-length is above zero, and that a split gives each part's size. An answer that fails isn't used.
+**Checked on every run,** as the answers are read: that each is for the train that was asked for, is
+within the limits and has no unknown field, that each train departs and arrives by turns, that no train,
+unit or carriage is listed twice, that zones are in order and on their platform, that no train or unit
+is empty, that every length is above zero, and that a split gives each part's size. An answer that fails
+isn't used.
 
 **Only tested:**
 - The printed text, including the reason for having no carriage and "(short platform)". On generated
@@ -123,7 +132,8 @@ length is above zero, and that a split gives each part's size. An answer that fa
   compared with the printed row.
 - The drawing. It's read back too, to check that each carriage is above the zones that it stands in,
   and below its unit's number and an arrow that points the right way.
-- That sound plans and compositions are accepted, and that services which agree do get positions.
+- That sound plans and compositions are accepted, right up to each limit, and that services which agree
+  do get positions.
 - When it rereads, the exit codes, that advice without positions names no carriage and says why, and
   that a refusal tells of a disagreement. The whole command is run against fake services that lag, fall
   back and fail.

@@ -4,6 +4,9 @@ import ./train { Carriage, CarriageId, Centimetres, Unit, copies }
 
 // A composition as the service sends it. Units and carriages are listed from front to rear.
 pub data Listing { train: u32, revision: Int, starts: List<ListedTrain> }
+  where starts.sum(start => start.units.sum(unit => unit.carriages.size)) <= 500,
+    "must have 500 carriages at most"
+
 pub Listing is Json
 
 pub data ListedTrain { train: u32, units: List<ListedUnit> }

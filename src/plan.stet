@@ -1,6 +1,6 @@
 // The stopping plan of a train, and of every train that it's coupled to or split into.
 import json { Json }
-import ./platform { Facing, Platform }
+import ./platform { Facing, Name, Platform }
 
 pub type Time = Text where is_time(it), "must be a time such as 09:45"
 
@@ -27,8 +27,8 @@ pub type UnitCount = u32 where it > 0
 // At a call, the parts that arrive are coupled, then the doors open, and then the parts that depart
 // are split. Both lists go from the front to the rear of the train as it stands.
 pub data Call {
-  station: Text,
-  name: Text,
+  station: Name,
+  name: Name,
   time: Time,
   platform: Platform,
   front: i32,
@@ -45,6 +45,8 @@ Call is Json { front as "front_cm" }
 
 // A plan as the planner sends it. Each train's calls are in the order that it makes them.
 pub data Listing { train: u32, revision: Int, calls: List<Call> }
+  where calls.size <= 1000, "must have 1,000 calls at most"
+
 pub Listing is Json
 
 // One of the departures of an earlier stop.

@@ -3,6 +3,9 @@
 import json { Json }
 import ./train { Carriage, Centimetres }
 
+// A station's code or name, or a platform's name.
+pub type Name = Text where it.size <= 200, "must have 200 bytes at most"
+
 pub type Letter = Text where it.size == 1 and it[0] is 'A'..='Z', "must be a capital letter"
 
 pub data Zone { letter: Letter, from: u32, to: u32 } where from < to, "must start before it ends"
@@ -13,7 +16,7 @@ Zone is Json {
 }
 
 // Small stations have no zones.
-pub data Platform { name: Text, length: Centimetres, zones: List<Zone> = [] }
+pub data Platform { name: Name, length: Centimetres, zones: List<Zone> = [] }
   where zones.all(zone => zone.to <= length), "has a zone that goes past its end",
     are_in_order(zones), "has zones that overlap, are out of order or share a letter"
 
