@@ -1,17 +1,7 @@
 # Notes
 
 ## Open questions about the spec
-- **Which services?** The spec names none and gives no formats. The program reads two JSON formats
-  of its own, so a real feed needs an adapter.
-- **When does a carriage open its doors beside the platform?** Here, only if its whole length is
-  beside it. One that overhangs a little is left out, even if its doors would just fit.
-- **Do the services disagree if their revisions match but their units don't add up?** Here they do,
-  so that also leads to a reread, and then to advice without positions.
-- **Do revisions only go up?** Here they do. So once either service has given a newer revision, an older
-  plan gets no positions in that run, even if both services go back to it. If numbers can be reused or
-  withdrawn, that's too cautious.
-- **What if a train leaves one station twice in the same minute?** `--at` can't choose, so the advice is
-  for the first call, whose platform it names. The alternative is to print both.
+None.
 
 ## Rules that must always hold
 1. I'm never sent to a carriage that doesn't reach my destination.
@@ -27,6 +17,14 @@
 10. An answer is never refused for its size while it's within README.md's limits and 16 MiB.
 
 ## Other rules
+- The two JSON formats are the program's own, so a real feed needs an adapter.
+- A carriage opens its doors beside the platform only if its whole length is beside it. One that
+  overhangs a little is left out, even if its doors would just fit.
+- Unit counts that don't add up are a disagreement, even if the revisions match. So they also lead to a
+  reread, and then to advice without positions.
+- Revisions only go up. So once a usable answer has had a newer revision, an older plan gets no
+  positions in that run, even if both services go back to it.
+- Of two calls at one station in the same minute, the advice is for the first, whose platform it names.
 - A carriage counts as being in the zone that has its middle. Zones that a wrong carriage reaches into
   are named only if there are no others, and then with a `*`.
 - The advice never has a passenger walk through the train or change on the way. So a stop that only a

@@ -86,6 +86,9 @@ and `closed` if passengers can't use it. Both lists go from front to rear.
 An answer beyond a limit is unusable, and standard error gives the limit that it broke. Nothing is cut
 short to fit. An answer of over 16 MiB is unusable too.
 
+If a train leaves one station twice in the same minute, `--at` can't choose between the calls, and the
+advice is for the first.
+
 ## What's proved and what's tested
 **Proved,** for every plan and composition that's accepted:
 - A plan keeps the service's revision and calls. Each arrival comes from the latest departure under its
