@@ -34,8 +34,8 @@ None.
   plan gives there does.
 - STATION matches codes and names alike. If it's one call's code and another's name, `--at` chooses.
 - Each call to a service is tried up to three times, for 5 s each.
-- If the planner is down at a reread, its last plan is told without positions. If it has withdrawn the
-  plan, there's no advice.
+- If the planner is down at a reread, or its answer is unusable, its last plan is told without
+  positions. If it has withdrawn the plan, there's no advice.
 - Of several unknown fields in an answer, one is named, by its first 100 bytes.
 - A refusal (exit 1) rests on the plan alone, so it doesn't say why a composition was unusable.
 - An optional list may be null, and a whole number may be written as 7.0.
