@@ -1,5 +1,6 @@
 #!/usr/bin/env python3
 # Runs the built program on answers that are at its limits, and on some that are beyond them.
+import gzip
 import http.server
 import json
 import os
@@ -9,14 +10,20 @@ import time
 
 max_body = 16 << 20
 bodies = {}
+is_zipped = False
 
 
 class Services(http.server.BaseHTTPRequestHandler):
     def do_GET(self):
         self.send_response(200)
-        self.send_header("Content-Length", str(len(bodies[self.path])))
+        body = bodies[self.path]
+        if is_zipped:
+            body = gzip.compress(body)
+            self.send_header("Content-Encoding", "gzip")
+        else:
+            self.send_header("Content-Length", str(len(body)))
         self.end_headers()
-        self.wfile.write(bodies[self.path])
+        self.wfile.write(body)
 
 
 server = http.server.ThreadingHTTPServer(("127.0.0.1", int(os.environ["PORT"])), Services)
@@ -78,3 +85,7 @@ for units, unit_size in (501, 1), (92_000, 4):
     run = ask(3, units, unit_size)
     assert run.returncode == 4 and "500 carriages" in run.stderr, run.stderr
     assert "No positions are given" in run.stdout, run.stdout
+
+# An answer may also be compressed, and have no length.
+is_zipped = True
+check_advice(units=500, unit_size=1, board="unit 0; unit 1", body_size=max_body)
