@@ -1,20 +1,28 @@
 # Notes
 
 ## Open questions about the spec
-None.
+- May a route take both of its steps at one call? Each might fit in `stands_s` when the two together
+  don't, and the train would leave without me. If they do fit together, one step does the same job. So
+  a route has one step at a call at most.
 
 ## Rules that must always hold
-1. I'm never sent to a carriage that doesn't reach my destination.
-2. I'm never sent to a carriage that I can't get into here, or whose doors don't open beside the
-   platform there. Every other carriage that gets there is offered.
+1. The table never sends me to a carriage that doesn't reach my destination.
+2. The table never sends me to a carriage that I can't get into here, or whose doors don't open beside
+   the platform there. Every other carriage that gets there is offered.
 3. A reversal exactly reverses the order of the carriages.
 4. A split or a coupling never loses, repeats or shuffles a carriage.
-5. If I'm told to stand in a zone, with no warning, every carriage in that zone is right for me.
+5. If the table tells me to stand in a zone, with no warning, every carriage in that zone is right for
+   me. A route's zone only locates the carriage that it numbers.
 6. While the two services disagree, I'm given no positions, and I'm told so, even if I'm refused.
 7. A plan is never passed off as sound once a usable answer in that run has had a newer revision.
 8. I'm never given advice that rests on an answer with a field that the program doesn't know.
 9. A unit's line warns me just when the table offers none of its carriages for the stop that it names.
 10. An answer is never refused for its size while it's within README.md's limits and 16 MiB.
+11. If I follow a route line by line, every move is one that README.md's rules allow, and I get off
+    beside the platform at my destination.
+12. I'm given a route just when no carriage takes me straight there and some route does, and it's the
+    best one by README.md's order.
+13. At the limits on size, a run takes under 10 seconds, apart from waiting for the services.
 
 ## Other rules
 - The two JSON formats are the program's own, so a real feed needs an adapter.
@@ -27,8 +35,10 @@ None.
 - Of two calls at one station in the same minute, the advice is for the first, whose platform it names.
 - A carriage counts as being in the zone that has its middle. Zones that a wrong carriage reaches into
   are named only if there are no others, and then with a `*`.
-- The advice never has a passenger walk through the train or change on the way. So a stop that only a
-  part joining later goes to is listed with no carriage.
+- A route never has me wait on a platform for another train. A step is between two carriages of the
+  train as it stands at that call, once it's coupled and before it's split.
+- Routes share a block if their lines read the same. A last walk names its destination, so such a route
+  only shares with a call of the same name and time.
 - A destination is a call and not a station, so a station that's called at twice has two rows.
 - Where trains join or divide, any of their numbers finds the call. Elsewhere, only the number that the
   plan gives there does.
