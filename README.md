@@ -71,6 +71,7 @@ train's calls in order. At a call, the parts are coupled, the doors open, and th
 | `platform` | Its `name`, `length_cm` and any `zones`, in order, each with a `letter`, `from_cm` and `to_cm` |
 | `front_cm`, `facing` | Where the train's front stops, and whether it points to the platform's `start` or `end` |
 | `doors_open` | False if nobody can get on or off. True by default |
+| `stands_s` | How long the train stands, in whole seconds from 0 to 86,400. It's 0 by default |
 | `arrives` | The parts that come in, front to rear. Each has a `train`, and `opposite` if it faces the other way |
 | `departs` | The parts that go on, front to rear. Each has a `train` unless it's left behind, a count of `units` if the train splits, and `reverses` if it leaves rear first. Left out at a terminus |
 

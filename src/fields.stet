@@ -9,8 +9,8 @@ pub fn check_plan(top: Node) {
   allow(top, ["train", "revision", "calls"])
   for call in items(top.at("calls")) {
     allow(call, [
-      "station", "name", "time", "platform", "front_cm", "facing", "doors_open", "arrives",
-      "departs",
+      "station", "name", "time", "platform", "front_cm", "facing", "doors_open", "stands_s",
+      "arrives", "departs",
     ])
 
     platform = call.at("platform")

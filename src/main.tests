@@ -496,6 +496,11 @@ test "an unknown field is named even if the plan is known to be behind" {
   })
 }
 
+test "a plan isn't used if a train stands for anything but 0 to 86,400 whole seconds" {
+  planned = changed(demo_plan, `"stands_s": 180`, `"stands_s": ` + each("-1", "86401", "57.5"))
+  with_services(() => { expect lacks_plan(run_demo(planned), "stands_s") })
+}
+
 const warned_off_4011 = "Unit 4011 runs as far as Groningen, but don't board it for that stop.\n"
   + "Unit 4240 runs as far as Leeuwarden.\n"
 

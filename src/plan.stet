@@ -24,6 +24,8 @@ Departure is Json
 
 pub type UnitCount = u32 where it > 0
 
+pub type Seconds = Int where 0 <= it <= 86_400, "must be from 0 to 86,400"
+
 // At a call, the parts that arrive are coupled, then the doors open, and then the parts that depart
 // are split. Both lists go from the front to the rear of the train as it stands.
 pub data Call {
@@ -34,6 +36,7 @@ pub data Call {
   front: i32,
   facing: Facing,
   doors_open: Bool = true,
+  stands: Seconds = 0,
   arrives: List<Arrival>,
   departs: List<Departure> = [],
 }
@@ -41,7 +44,10 @@ pub data Call {
     departs.size <= 1 or departs.all(part => part.units is not none),
     "must say how many units each part of a split has"
 
-Call is Json { front as "front_cm" }
+Call is Json {
+  front as "front_cm"
+  stands as "stands_s"
+}
 
 // A plan as the planner sends it. Each train's calls are in the order that it makes them.
 pub data Listing { train: u32, revision: Int, calls: List<Call> }

@@ -49,7 +49,7 @@ fn with_field_anywhere(service: Service, name: Str, value: Str) -> List<Text> {
 
 const listed_names = "train revision calls station name time platform length_cm zones letter "
   + "from_cm to_cm front_cm facing doors_open arrives opposite departs units reverses starts "
-  + "number carriages closed"
+  + "number carriages closed stands_s"
 
 test "an answer may have every field that README.md lists" {
   expect Service.all.all(service => complaint(service, full_answer(service)) is none)

@@ -12,6 +12,7 @@
      {"letter": "C", "from_cm": 10000, "to_cm": 15000}, {"letter": "D", "from_cm": 15000, "to_cm": 20000},
      {"letter": "E", "from_cm": 20000, "to_cm": 25000}, {"letter": "F", "from_cm": 25000, "to_cm": 30000}]}},
   {"station": "GD", "name": "Gouda", "time": "10:24", "front_cm": 4500, "facing": "start",
+   "stands_s": 180,
    "arrives": [{"train": 545}, {"train": 1745}], "departs": [{"train": 545}],
    "platform": {"name": "3", "length_cm": 30000, "zones": [
      {"letter": "A", "from_cm": 0, "to_cm": 5000}, {"letter": "B", "from_cm": 5000, "to_cm": 10000},
@@ -30,6 +31,7 @@
      {"letter": "C", "from_cm": 10000, "to_cm": 15000}, {"letter": "D", "from_cm": 15000, "to_cm": 20000},
      {"letter": "E", "from_cm": 20000, "to_cm": 25000}, {"letter": "F", "from_cm": 25000, "to_cm": 30000}]}},
   {"station": "ZL", "name": "Zwolle", "time": "11:45", "front_cm": 5000, "facing": "start",
+   "stands_s": 300,
    "arrives": [{"train": 545}], "departs": [{"train": 645, "units": 1}, {"train": 545, "units": 1}],
    "platform": {"name": "5", "length_cm": 30000, "zones": [
      {"letter": "A", "from_cm": 0, "to_cm": 5000}, {"letter": "B", "from_cm": 5000, "to_cm": 10000},
