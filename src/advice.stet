@@ -81,7 +81,7 @@ spec fn lets_through(spot: Spot, call: Call) -> Bool {
     and spot.to <= call.platform.length
 }
 
-fn opens(spot: Spot, call: Call) -> Bool {
+pub fn opens(spot: Spot, call: Call) -> Bool {
   call.doors_open and not spot.carriage.is_closed and spot.is_beside(call.platform)
 }
 

@@ -5,6 +5,8 @@ pub type Centimetres = u32 where it > 0
 
 // A carriage's number need only be unique in its unit.
 pub data CarriageId { unit: u32, number: u32 }
+pub CarriageId is Ordered
+
 pub data Carriage { id: CarriageId, length: Centimetres, is_closed: Bool = false }
 
 // Carriages that always stay together, from front to rear.
