@@ -16,7 +16,7 @@ type Steps = List<Step> where it.size <= 12
 // one unit may be closed altogether.
 data NewTrain { units: Few, carriages: Few, closed_unit: Few? }
 type NewTrains = List<NewTrain> where it.size <= 2
-data Station { length: Few, front: Few, faces_start: Bool, doors: Few, zoning: Zoning }
+data Station { length: Few, front: Few, faces_start: Bool, doors: Few, zoning: Zoning, stands: Few }
 
 // The zones are narrower or wider than a carriage, or there are none. They may have gaps between.
 data Zoning { width: Few, first: Few, has_gaps: Bool }
@@ -39,6 +39,24 @@ data Step {
 
 pub data Script { first: NewTrain, steps: Steps, last: Station }
 
+// Few drawn journeys need two steps. This one's long train starts at a short platform, reverses
+// once and ends at another. The platforms between are long, but there's little time at them.
+pub fn Script.made_awkward(self) -> Script {
+  var steps = List<Step>()
+  for at, step in (@steps + @steps + @steps).first_items(12) {
+    (length, stands): (Few, Few) =
+      (if at == 0 { 0 } else { 3 }, if step.station.stands == 1 { 0 } else { 2 })
+    station = Station { ..step.station, length, stands, doors: 1 }
+    steps.push(Step { ..step, station, cuts: [], front_reverses: at == 0 })
+  }
+
+  Script {
+    first: NewTrain { ..@first, units: 3 },
+    steps,
+    last: Station { ..@last, length: 0, doors: 1 },
+  }
+}
+
 // `place` grows towards the rear if `driven` is 1, and towards the front if it's -1.
 data Car { unit: u32, number: u32, length: Int, is_closed: Bool, place: Int }
 data Running { number: u32, cars: List<Car>, driven: Int, behind: Set<Int> = Set() }
@@ -58,6 +76,7 @@ pub data Visit {
   length: Int,
   zones: List<Zone>,
   doors_open: Bool,
+  stands: Int,
   behind: Set<Int>,
   arrived: List<u32>,
   parts_sent: Int = 0,
@@ -151,6 +170,9 @@ fn Railway.arrive(edit self, pick: Int, joinings: [Joining], station: Station) -
     Parked { unit: car.unit, number: car.number, from, to, is_closed: car.is_closed, is_usable }
   })
 
+  // Some neighbours' middles are just 15 m apart, and some others' are just 30 m.
+  waits: [plan.Seconds; 4] = [45, 600, 60, 0]
+  stands = waits[station.stands]
   zones = zones_along(length, station.zoning)
   (name, time) = ("Station {@visits.size}", "10:{@visits.size.zero_pad(2)}")
   @visits.push(Visit {
@@ -160,6 +182,7 @@ fn Railway.arrive(edit self, pick: Int, joinings: [Joining], station: Station) -
     length,
     zones,
     doors_open: station.doors > 0,
+    stands,
     behind: train.behind,
     arrived: arrives.map(part => part.train),
   })
@@ -172,6 +195,7 @@ fn Railway.arrive(edit self, pick: Int, joinings: [Joining], station: Station) -
     front: i32(if station.faces_start { inset } else { length - inset }),
     facing: if station.faces_start { :start } else { :end },
     doors_open: station.doors > 0,
+    stands,
   })
 
   train
