@@ -579,3 +579,136 @@ test "an answer that's beyond a limit isn't used at a reread" {
     expect lacks_composition(run_command("545 Gouda"), "500 carriages")
   })
 }
+
+// ## Routes
+
+fn from_rotterdam(planned: Str = demo_plan, composed: Str = demo_composition) -> CommandResult {
+  Peers.will_reply([:body(planned)], [:body(composed)])
+  run_command("545 RTD")
+}
+
+// With none at Zwolle, the field is left out.
+fn demo_standing(gouda: Int, zwolle: Int?) -> Text {
+  at_zwolle = if zwolle is some(seconds) { "\"stands_s\": {seconds}," } else { "" }
+  planned = changed(demo_plan, `"stands_s": 300,`, at_zwolle)
+  changed(planned, `"stands_s": 180`, "\"stands_s\": {gouda}")
+}
+
+const rotterdam_without_routes = """
+  Train 545 at Rotterdam Centraal, 10:05, platform 14
+
+  Unit          <----- 4011 ------
+  Carriage      [ 1  ][ 2  ][  3  ]
+  Platform  |=== A ====|=== B ====|==== C ====|=== D ====|=== E ====|==== F ====|
+
+  Unit 4011 runs as far as Groningen.
+  Trains 545 and 1745 are coupled at Gouda.
+  Train 545 reverses at Utrecht Centraal.
+  The train divides at Zwolle.
+
+  To                   Time   Zone  Board
+  Gouda                10:24  A B   any carriage
+  Utrecht Centraal     10:49  A B   any carriage
+  Amersfoort Centraal  11:04  A B   any carriage
+  Zwolle               11:45  A B   any carriage
+  Meppel               12:01  -     none: no carriage from here goes there
+  Leeuwarden           12:46  -     none: no carriage from here goes there
+  Assen                12:25  A B   any carriage
+  Groningen            12:42  A B   any carriage
+
+  """
+
+const to_leeuwarden = """
+  For Leeuwarden 12:46:
+    Board unit 4011 carriage 3, in zone B.
+    At Gouda 10:24, step out and board unit 4240 carriage 1, in zone C.
+
+  """
+
+fn rotterdam_with(blocks: [Str]) -> CommandResult {
+  above = rotterdam_without_routes.replace(
+    "none: no carriage from here goes there",
+    "none without a move: see below",
+  )
+  CommandResult { exit_code: 0, stdout: above + blocks.map(block => "\n{block}").join("") }
+}
+
+test "from Rotterdam, the demo has me step into the other unit at Gouda" {
+  to_meppel = """
+    For Meppel 12:01:
+      Board unit 4011 carriage 3, in zone B.
+      At Gouda 10:24, step out and board unit 4240 carriage 2, in zone D.
+
+    """
+  with_services(() => {
+    expect from_rotterdam(each(copy demo_plan, demo_standing(86_400, 300)))
+      == rotterdam_with([to_meppel, to_leeuwarden])
+  })
+}
+
+test "destinations with the same route share a block" {
+  to_both = changed(to_leeuwarden, "For ", "For Meppel 12:01, ")
+  with_services(() => {
+    expect from_rotterdam(changed(demo_plan, `"length_cm": 9000`, `"length_cm": 30000`))
+      == rotterdam_with([to_both])
+  })
+}
+
+test "if there's only time for the shortest step, I walk the rest, and with less there's no route" {
+  to_meppel = """
+    For Meppel 12:01:
+      Board unit 4011 carriage 3, in zone B.
+      At Gouda 10:24, step out and board unit 4240 carriage 1, in zone C.
+      Before Meppel 12:01, walk through to carriage 2.
+
+    """
+  with_services(() => {
+    expect from_rotterdam(demo_standing(57, none)) == rotterdam_with([to_meppel, to_leeuwarden])
+    expect from_rotterdam(demo_standing(56, none))
+      == CommandResult { exit_code: 0, stdout: rotterdam_without_routes }
+  })
+}
+
+test "a later step is chosen if it saves a walk" {
+  to_meppel = """
+    For Meppel 12:01:
+      Board unit 4011 carriage 3, in zone B.
+      At Zwolle 11:45, step out and board unit 4240 carriage 2, in zone C.
+
+    """
+  with_services(() => {
+    expect from_rotterdam(demo_standing(57, 300)) == rotterdam_with([to_meppel, to_leeuwarden])
+  })
+}
+
+test "advice without positions has no routes" {
+  behind = changed(demo_composition, `"revision": 7`, `"revision": 6`)
+  with_services(() => {
+    expect from_rotterdam(composed: behind) == CommandResult {
+      exit_code: 4,
+      stdout: """
+        Train 545 at Rotterdam Centraal, 10:05, platform 14
+
+        No positions are given, because the plan and the composition disagree.
+        The plan is at revision 7, and the composition at 6.
+        The stops below may be out of date.
+        Check the signs or ask staff, and ask too whether your platform is short.
+
+        Trains 545 and 1745 are coupled at Gouda.
+        Train 545 reverses at Utrecht Centraal.
+        The train divides at Zwolle.
+
+        To                   Time   Advice
+        Gouda                10:24  the train doesn't divide on the way
+        Utrecht Centraal     10:49  the train doesn't divide on the way
+        Amersfoort Centraal  11:04  the train doesn't divide on the way
+        Zwolle               11:45  the train doesn't divide on the way
+        Meppel               12:01  ask which part goes there: the train divides at Zwolle
+        Leeuwarden           12:46  ask which part goes there: the train divides at Zwolle
+        Assen                12:25  ask which part goes there: the train divides at Zwolle
+        Groningen            12:42  ask which part goes there: the train divides at Zwolle
+
+        """,
+    }
+  })
+}

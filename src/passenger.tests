@@ -73,6 +73,17 @@ pub fn best_actions(railway: Railway, start: Size) -> Map<Size, List<Action>> {
   best
 }
 
+// The routes that a passenger should be given.
+pub fn needed_actions(railway: Railway, start: Size) -> Map<Text, List<Action>> {
+  var needed = Map<Text, List<Action>>()
+  for end, actions in best_actions(railway, start) {
+    there = railway.visits[end]
+    if railway.visits[start].right_for(there).is_empty() { needed[there.name] = actions }
+  }
+
+  needed
+}
+
 test "the search finds the best of all the routes on the model railway" (script: Script) {
   railway = Railway(if each(false, true) { script.made_awkward() } else { script })
   halts = search.halts_of(railway.followed())

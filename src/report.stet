@@ -4,8 +4,11 @@ import unicode
 import ./advice { Obstacle, Standing }
 import ./choice { Choice, Pick, by_unit }
 import ./diagram
+import ./directions { directions, name_and_time }
 import ./journey { Disagreement, Journey }
 import ./plan { Call, Plan }
+import ./route { Route }
+import ./search
 import ./train { order }
 import ./trip
 
@@ -14,19 +17,34 @@ pub fn with_positions(journey: Journey, train: u32, start: Size) -> Text {
   ends = trip.destinations(plan, start)
   spots = journey.spots(start)
 
-  var rows: List<List<Text>> = [["To", "Time", "Zone", "Board"]], has_shared_zone = false
-  var choices = List<Choice>()
+  var choices = List<Choice>(), standings = List<Standing>()
   for end in ends {
-    call = plan.stops[end].call
     advised = advice.advise(journey, start, end)
-    board = what_to_board(advised.choice, advice.obstacle(journey, start, end))
-    rows.push([call.name, call.time, zone_letters(advised.standing), board])
-    if advised.standing.is_shared { has_shared_zone = true }
     choices.push(advised.choice)
+    standings.push(advised.standing)
+  }
+
+  // The search is the slowest part, and most journeys don't need it.
+  routes = if choices.has(:no_carriage) {
+    search.routes(journey, start)
+  } else {
+    Map<Size, Route>()
+  }
+
+  var rows: List<List<Text>> = [["To", "Time", "Zone", "Board"]]
+  for at, end in ends {
+    call = plan.stops[end].call
+    board = if routes.has(end) {
+      "none without a move: see below"
+    } else {
+      what_to_board(choices[at], advice.obstacle(journey, start, end))
+    }
+
+    rows.push([call.name, call.time, zone_letters(standings[at]), board])
   }
 
   var legend = List<Text>()
-  if has_shared_zone {
+  if standings.any(standing => standing.is_shared) {
     legend.push("* A wrong carriage stops in this zone too, so check the numbers as you board.")
   }
 
@@ -38,6 +56,7 @@ pub fn with_positions(journey: Journey, train: u32, start: Size) -> Text {
     lines(unit_endings(journey, start, ends, choices) + changes(plan, start, ends)),
     unicode.format_table(rows, []),
     lines(legend),
+    route_blocks(plan, ends, routes),
   ])
 }
 
@@ -183,6 +202,18 @@ fn changes(plan: Plan, start: Size, ends: [Size]) -> List<Text> {
   }
 
   sentences
+}
+
+// Destinations whose directions read the same share a block.
+fn route_blocks(plan: Plan, ends: [Size], routes: Map<Size, Route>) -> Text {
+  var blocks = Map<Text, List<Text>>()
+  for end in ends {
+    route = routes.get(end) else continue
+    text = lines(directions(route, plan, end))
+    blocks.get_or_insert(text, []).push(name_and_time(plan.stops[end].call))
+  }
+
+  paragraphs(blocks.map((text, places) => lines(["For {places.join(", ")}:"]) + text))
 }
 
 fn zone_letters(standing: Standing) -> Text {

@@ -1,5 +1,6 @@
 import ./composition { ListedUnit }
 import ./model { Parked, Railway, Script, Visit }
+import ./passenger { Action, needed_actions }
 import ./platform { Platform }
 import ./samples { call, composition_of, northbound, part, plan_of, unit, whole }
 
@@ -128,6 +129,14 @@ test "a station's name can't control the terminal or add a line" {
   expect not text.contains("\u{1b}") and not text.contains("\nforged")
 }
 
+test "a name in a route can't control the terminal or add a line" {
+  var calls = northbound()
+  calls[2] = Call { ..calls[2], name: "Go\u{1b}[2J\nforged", stands: 180 }
+  calls[5].name = "Le\u{1b}[2J\nforged"
+  text = reported(calls, [[unit(40, 2)], [unit(50, 4)]], 0)
+  expect text.contains("step out") and not text.contains("\u{1b}") and not text.contains("\nforged")
+}
+
 test "without positions, it says why, and still warns of a split" {
   var calls = northbound()
   calls[3].doors_open = false
@@ -189,7 +198,7 @@ fn read_paragraphs(report: Str) -> List<Text> {
 // The carriages that a passenger would take these words to mean, in the order that they're named.
 fn understood(words: Str, here: Visit) -> List<Parked> {
   if words == "any carriage" { return here.cars }
-  if words.starts_with("none: ") { return [] }
+  if words.starts_with("none: ") or words == "none without a move: see below" { return [] }
 
   var meant = List<Parked>()
   for phrase in words.trim_suffix(" (short platform)").split_text("; ") {
@@ -212,10 +221,12 @@ fn understood(words: Str, here: Visit) -> List<Parked> {
   meant
 }
 
-fn expect_right_reason(words: Str, here: Visit, there: Visit) {
+fn expect_right_reason(words: Str, here: Visit, there: Visit, has_route: Bool) {
   arriving = here.cars.filter_map(car => there.find(car))
   right = here.right_for(there)
-  if not there.doors_open {
+  if has_route {
+    expect words == "none without a move: see below"
+  } else if not there.doors_open {
     expect words == "none: the doors stay shut there"
   } else if arriving.is_empty() {
     expect words == "none: no carriage from here goes there"
@@ -237,9 +248,10 @@ test "every row of the table sends a passenger to the right carriages and zones"
     rows = read_table(read_paragraphs(report)[3])
     expect rows.map(row => (row[0], row[1])) == ahead.map(there => (there.name, there.time))
 
+    routes = needed_actions(railway, start)
     for at, there in ahead {
       expect understood(rows[at][3], here) == here.right_for(there)
-      expect_right_reason(rows[at][3], here, there)
+      expect_right_reason(rows[at][3], here, there, routes.has(there.name))
 
       (letters, is_shared) = here.zones_for(there)
       marked = letters.map(letter => if is_shared { letter + "*" } else { letter })
@@ -248,6 +260,42 @@ test "every row of the table sends a passenger to the right carriages and zones"
 
     expect report.contains("\n* A wrong carriage") == ahead.any(there => here.zones_for(there).1)
     expect report.contains("marked x is closed") == here.cars.any(car => car.is_closed)
+  }
+}
+
+fn true_line(railway: Railway, action: Action) -> Text {
+  (visit, car) = (railway.visits[action.visit], action.car)
+  zones = visit.zones.filter(zone => zone.from <= (car.from + car.to) / 2 < zone.to)
+  board =
+    "unit {car.unit} carriage {car.number}" + zones.map(zone => ", in zone {zone.letter}").join("")
+  match action.verb {
+    :board => "  Board {board}."
+    :step => "  At {visit.name} {visit.time}, step out and board {board}."
+    :walk => "  Before {visit.name} {visit.time}, walk through to carriage {car.number}."
+  }
+}
+
+test "the routes that are needed come last, and those that read the same share a block" (
+  script: Script,
+) {
+  railway = Railway(if each(false, true) { script.made_awkward() } else { script })
+  followed = railway.followed()
+  for start in railway.boarding_stops() {
+    routes = needed_actions(railway, start)
+    told = railway.ahead_of(start).filter_map(there => {
+      actions = try routes.get(there.name)
+      ("{there.name} {there.time}", actions.map(action => true_line(railway, action)).join("\n"))
+    })
+
+    var blocks = List<Text>()
+    for (_, moves) in told {
+      places = told.filter(other => other.1 == moves).map(other => other.0)
+      blocks.push_unique("For {places.join(", ")}:\n{moves}")
+    }
+
+    report = with_positions(followed, 1, start)
+    expect read_paragraphs(report).count(block => block.starts_with("For ")) == blocks.size
+    expect report.ends_with(blocks.map(block => "\n{block}\n").join(""))
   }
 }
 

@@ -19,6 +19,13 @@ pub data Halt { call: Call, spots: List<Spot> }
 // A route that ends in one of a halt's carriages, which is `at` from the front.
 data Way { at: Size, spot: Spot, route: Route }
 
+// The best route to each stop that no carriage goes straight to, if it has one.
+pub fn routes(journey: Journey, start: Size) -> Map<Size, Route> {
+  var best = best_routes(halts_of(journey), start)
+  best.retain((_, route) => route.moves.size > 1)
+  best
+}
+
 pub fn halts_of(journey: Journey) -> List<Halt> {
   List.filled_by(journey.stands.size, at => {
     Halt { call: journey.plan.stops[at].call, spots: journey.spots(at) }
