@@ -4,8 +4,11 @@ import server/scenarios {
   Behavior, CommandResult, FakeResponse, PeerRequest, Peers, checkpoint, peer_address, run_command,
   set_peer, set_peer_behavior,
 }
-import ./composition { ListedTrain }
-import ./samples { northbound, unit }
+import ./composition { ListedTrain, ListedUnit }
+import ./plan { Call }
+import ./platform { Platform }
+import ./samples { northbound, part, unit, whole }
+import ./train
 
 with scenarios
 
@@ -710,5 +713,105 @@ test "advice without positions has no routes" {
 
         """,
     }
+  })
+}
+
+// Train 1 calls here and goes on, at a platform with no zones.
+fn plain_call(name: Str, time: plan.Time, length: train.Centimetres) -> Call {
+  platform = Platform { name: "1", length }
+  Call { ..samples.call(name, [1], [whole(1)]), time, platform }
+}
+
+fn from_a(calls: [Call], trains: [List<ListedUnit>]) -> Text {
+  planned = json.encode(plan.Listing { train: 1, revision: 7, calls })
+  Peers.will_reply([:body(planned)], [:body(json.encode(samples.listing_of(trains)))])
+  run = run_command("1 A")
+  expect run.exit_code == 0 and run.stderr == ""
+  run.stdout
+}
+
+// Of unit 41, only carriages 1 and 2 are beside the platform at A, and only 3 and 4 at B.
+fn from_a_to_b(between: [Call], is_second_closed: Bool) -> Text {
+  var only = unit(41, 4)
+  only.carriages[1].is_closed = is_second_closed
+  last = Call { ..plain_call("B", "10:20", 5000), front: -5000, departs: [] }
+  from_a([plain_call("A", "10:00", 5000)] + between + [last], [[only]])
+}
+
+const must_move = "\nUnit 41 runs as far as B, but you must move on the way for that stop.\n"
+
+const walk_to_b = """
+  B   10:20  -     none without a move: see below
+
+  For B 10:20:
+    Board unit 41 carriage 2.
+    Before B 10:20, walk through to carriage 3.
+
+  """
+
+fn has_no_route_to_b(printed: Str) -> Bool {
+  printed.contains("\nUnit 41 runs as far as B, but don't board it for that stop.\n")
+    and printed.ends_with("""
+      B   10:20  -     none: no open carriage is beside both platforms
+
+      A carriage marked x is closed.
+
+      """)
+}
+
+test "I'm told to walk through my unit, unless a closed carriage is in the way" {
+  with_services(() => {
+    printed = from_a_to_b([], is_second_closed: false)
+    expect printed.contains(must_move) and printed.ends_with(walk_to_b)
+    expect has_no_route_to_b(from_a_to_b([], is_second_closed: true))
+  })
+}
+
+test "I'm told to step round a closed carriage, if the doors are open for long enough" {
+  halt = Call { ..plain_call("M", "10:10", 10_000), stands: 80 }
+  with_services(() => {
+    printed = from_a_to_b([halt], is_second_closed: true)
+    expect printed.contains(must_move) and printed.ends_with("""
+      A carriage marked x is closed.
+
+      For B 10:20:
+        Board unit 41 carriage 1.
+        At M 10:10, step out and board unit 41 carriage 3.
+
+      """)
+    expect has_no_route_to_b(from_a_to_b([Call { ..halt, stands: 79 }], true))
+    expect has_no_route_to_b(from_a_to_b([Call { ..halt, doors_open: false }], true))
+    expect from_a_to_b([halt], is_second_closed: false).ends_with(walk_to_b)
+  })
+}
+
+test "a stop that's two steps away has a route, and one that's three away has none" {
+  calls = List.filled_by(5, at => {
+    base = Call { ..plain_call("ABCDE"[at..at + 1], "10:{at}0", 10_000), stands: 120 }
+    (front, rear) = (plan.Arrival { train: u32(at) }, plan.Arrival { train: u32(at + 1) })
+    match at {
+      0 => base
+      4 => Call { ..base, arrives: [front], departs: [] }
+      else => Call { ..base, arrives: [front, rear], departs: [part(none, 1), part(rear.train, 1)] }
+    }
+  })
+
+  with_services(() => {
+    expect from_a(calls, [[unit(41, 1)], [unit(42, 1)], [unit(43, 1)], [unit(44, 1)]]).ends_with("""
+      B   10:10  -     any carriage
+      C   10:20  -     none without a move: see below
+      D   10:30  -     none without a move: see below
+      E   10:40  -     none: no carriage from here goes there
+
+      For C 10:20:
+        Board unit 41 carriage 1.
+        At B 10:10, step out and board unit 42 carriage 1.
+
+      For D 10:30:
+        Board unit 41 carriage 1.
+        At B 10:10, step out and board unit 42 carriage 1.
+        At C 10:20, step out and board unit 43 carriage 1.
+
+      """)
   })
 }

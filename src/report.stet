@@ -53,7 +53,7 @@ pub fn with_positions(journey: Journey, train: u32, start: Size) -> Text {
   paragraphs([
     lines([heading(plan.stops[start].call, train)]),
     diagram.draw(journey, start),
-    lines(unit_endings(journey, start, ends, choices) + changes(plan, start, ends)),
+    lines(unit_endings(journey, start, ends, choices, routes) + changes(plan, start, ends)),
     unicode.format_table(rows, []),
     lines(legend),
     route_blocks(plan, ends, routes),
@@ -126,13 +126,29 @@ fn heading(call: Call, train: u32) -> Text {
 }
 
 // How far each unit goes, in the diagram's order. `choices` has what the table offers for each end.
-fn unit_endings(journey: Journey, start: Size, ends: [Size], choices: [Choice]) -> List<Text> {
+fn unit_endings(
+  journey: Journey,
+  start: Size,
+  ends: [Size],
+  choices: [Choice],
+  routes: Map<Size, Route>,
+) -> List<Text> {
   last = last_stops(journey, ends)
   by_unit(journey.spots(start)).map((unit, _) => match last.get(unit) {
     some(at) => "Unit {unit} runs as far as {journey.plan.stops[ends[at]].call.name}"
-      + if choices[at].offers_some_of(unit) { "." } else { ", but don't board it for that stop." }
+      + warning(unit, choices[at], routes.get(ends[at]))
     none => "Unit {unit} takes no passengers from here."
   })
+}
+
+fn warning(unit: u32, choice: Choice, route: read Route?) -> Text {
+  if choice.offers_some_of(unit) {
+    "."
+  } else if route?.moves[0].to.carriage.id.unit == unit {
+    ", but you must move on the way for that stop."
+  } else {
+    ", but don't board it for that stop."
+  }
 }
 
 // For each unit, its last place in `ends` where the doors open.

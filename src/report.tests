@@ -85,7 +85,22 @@ test "a unit is warned of if the carriages that open here aren't those that open
   var calls: List<Call> = [call("Zwolle", [1], [whole(1)]), call("Meppel", [1], [])]
   calls[0].front = -1
   calls[1].platform = Platform { name: "2", length: 2500 }
-  expect reported(calls, [[unit(40, 2)]], 0).contains("as far as Meppel, but don't board it")
+  var only = unit(40, 3)
+  expect reported(calls, [[only]], 0).contains("as far as Meppel, but you must move on the way")
+
+  only.carriages[1].is_closed = true
+  expect reported(calls, [[only]], 0).contains("as far as Meppel, but don't board it")
+}
+
+test "only the unit that a route begins in is told as needing a move" {
+  var calls: List<Call> = [call("Zwolle", [1], [whole(1)]), call("Meppel", [1], [])]
+  calls[0].platform = Platform { name: "2", length: 5000 }
+  calls[1].front = -5000
+  expect reported(calls, [[unit(40, 1), unit(50, 2), unit(60, 1)]], 0).contains("""
+    Unit 40 runs as far as Meppel, but don't board it for that stop.
+    Unit 50 runs as far as Meppel, but you must move on the way for that stop.
+    Unit 60 runs as far as Meppel, but don't board it for that stop.
+    """)
 }
 
 test "at a station that's called at twice, a unit's line goes by the later call" {
@@ -315,13 +330,15 @@ test "a unit's line warns just if the row that it names offers none of it" (scri
   }
 }
 
-fn true_endings(here: Visit, ahead: [Visit]) -> List<Text> {
+fn true_endings(here: Visit, ahead: [Visit], routes: Map<Text, List<Action>>) -> List<Text> {
   var sentences = List<Text>()
   for car in here.cars {
     sentences.push_unique(
       match ahead.last_where(there => there.doors_open and there.find(car) is not none) {
         some(last) if here.right_for(last).any(right => right.unit == car.unit) =>
           "Unit {car.unit} runs as far as {last.name}."
+        some(last) if routes.get(last.name) is some(route) and route[0].car.unit == car.unit =>
+          "Unit {car.unit} runs as far as {last.name}, but you must move on the way for that stop."
         some(last) =>
           "Unit {car.unit} runs as far as {last.name}, but don't board it for that stop."
         none => "Unit {car.unit} takes no passengers from here."
@@ -356,7 +373,9 @@ test "what's said above the table is what happens" (script: Script) {
     expect read_paragraphs(with_positions(followed, 1, start))[..3] == [
       "Train 1 at {here.name}, {here.time}, platform 1",
       diagram.draw(followed, start).trim_end(),
-      (true_endings(here, ahead) + true_changes(here, ahead)).join("\n"),
+      (true_endings(here, ahead, needed_actions(railway, start)) + true_changes(here, ahead)).join(
+        "\n"
+      ),
     ]
   }
 }
