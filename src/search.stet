@@ -6,8 +6,9 @@ import ./advice { opens }
 import ./journey { Journey }
 import ./plan { Call }
 import ./platform { Spot }
-import ./route { Move, Route, distance }
+import ./route { Kind, Move, Rank, Route, distance }
 import ./train { CarriageId }
+import ./window
 
 const max_steps = 2
 const seconds_to_change = 30
@@ -15,9 +16,6 @@ const distance_per_second = 200  // A metre, in half centimetres.
 
 // A call, and where the train's carriages stand at it.
 pub data Halt { call: Call, spots: List<Spot> }
-
-// A route that ends in one of a halt's carriages, which is `at` from the front.
-data Way { at: Size, spot: Spot, route: Route }
 
 // The best route to each stop that no carriage goes straight to, if it has one.
 pub fn routes(journey: Journey, start: Size) -> Map<Size, Route> {
@@ -41,7 +39,9 @@ pub fn best_routes(halts: [Halt], start: Size) -> Map<Size, Route> {
   for stop in start + 1..halts.size {
     halt = halts[stop]
     exits = ways_out(halt, aboard)
-    if exits.min_by(way => way.route.rank) is some(way) { best[stop] = way.route }
+    if exits.filter_map(exit => exit).min_by(route => route.rank) is some(route) {
+      best[stop] = route
+    }
 
     // The exits are all found first, so no route takes two steps at one call.
     get_in(edit aboard, steps(halt, stop, exits), halt.spots, stop)
@@ -50,61 +50,48 @@ pub fn best_routes(halts: [Halt], start: Size) -> Map<Size, Route> {
   best
 }
 
-fn boardings(halt: Halt, stop: Size) -> List<Way> {
-  var ways = List<Way>()
-  for at, spot in halt.spots {
-    if not opens(spot, halt.call) { continue }
-    route = Route.empty().then(Move { kind: :board, stop, from: spot, to: spot })
-    ways.push(Way { at, spot, route })
-  }
-
-  ways
-}
-
-fn ways_out(halt: Halt, aboard: Map<CarriageId, Route>) -> List<Way> {
-  var ways = List<Way>()
-  for at, spot in halt.spots {
-    if opens(spot, halt.call) and aboard.get(spot.carriage.id) is some(route) {
-      ways.push(Way { at, spot, route })
+// Each of these lists has a place for each of a halt's carriages, and any route that ends in it.
+fn boardings(halt: Halt, stop: Size) -> List<Route?> {
+  halt.spots.map(spot => {
+    if opens(spot, halt.call) {
+      Route.empty().then(Move { kind: :board, stop, from: spot, to: spot })
+    } else {
+      none
     }
-  }
-
-  ways
+  })
 }
 
-// The best step into each carriage that has one.
-fn steps(halt: Halt, stop: Size, exits: [Way]) -> List<Way> {
+fn ways_out(halt: Halt, aboard: Map<CarriageId, Route>) -> List<Route?> {
+  halt.spots.map(spot => if opens(spot, halt.call) { aboard.get(spot.carriage.id) } else { none })
+}
+
+fn steps(halt: Halt, stop: Size, exits: [Route?]) -> List<Route?> {
+  sources: List<Route?> = exits.map(
+    exit => if exit is some(route) and route.rank.steps < max_steps { route } else { none }
+  )
+  middles = halt.spots.map(spot => spot.from + spot.to)
   reach = (halt.call.stands - seconds_to_change) * distance_per_second
-  var ways = List<Way>()
-  for at, to in halt.spots {
-    if not opens(to, halt.call) { continue }
-    found = best_towards(to, exits, way => {
-      way.at != at and way.route.rank.steps < max_steps and distance(way.spot, to) <= reach
-    }) else continue
-
-    route = exits[found].route.then(Move { kind: :step, stop, from: exits[found].spot, to })
-    ways.push(Way { at, spot: to, route })
-  }
-
-  ways
+  found = best_moves(:step, stop, halt.spots, sources, middles, reach)
+  List.filled_by(found.size, at => if opens(halt.spots[at], halt.call) { found[at] } else { none })
 }
 
 // Records the routes that get in at a stop, and the best walk from them to each carriage.
-fn get_in(edit aboard: Map<CarriageId, Route>, entries: [Way], spots: [Spot], stop: Size) {
-  for way in entries { keep_if_better(edit aboard, way.spot.carriage.id, way.route) }
+fn get_in(edit aboard: Map<CarriageId, Route>, entries: [Route?], spots: [Spot], stop: Size) {
+  keep_better(edit aboard, entries, spots)
+  keep_better(edit aboard, best_moves(:walk, stop, spots, entries, corridors(spots), 0), spots)
+}
 
-  corridor = corridors(spots)
-  for at, to in spots {
-    found = best_towards(to, entries, way => way.at != at and corridor[way.at] == corridor[at])
-      else continue
-    route = entries[found].route.then(Move { kind: :walk, stop, from: entries[found].spot, to })
-    keep_if_better(edit aboard, to.carriage.id, route)
+fn keep_better(edit aboard: Map<CarriageId, Route>, found: [Route?], spots: [Spot]) {
+  for at, spot in spots {
+    route = found[at] else continue
+    id = spot.carriage.id
+    if not (aboard.get(id) is some(known) and known.rank <= route.rank) { aboard[id] = route }
   }
 }
 
 // Gives two carriages the same number just if there's a walk between them.
-fn corridors(spots: [Spot]) -> List<Size> {
-  var numbers = List<Size>()
+fn corridors(spots: [Spot]) -> List<Int> {
+  var numbers = List<Int>()
   for at, spot in spots {
     is_joined = at > 0 and has_gangway(spots[at - 1], spot)
     numbers.push(if is_joined { numbers[at - 1] } else { at })
@@ -119,25 +106,46 @@ fn has_gangway(one: Spot, next: Spot) -> Bool {
     and not next.carriage.is_closed
 }
 
-// Which of the allowed ways would be best after a move to this carriage. This runs for every pair
-// of carriages at every stop, so it builds no route.
-fn best_towards(to: Spot, ways: [Way], is_allowed: fn(Way) -> Bool) -> Size? {
-  var best: Size? = none
-  for at, way in ways {
-    if is_allowed(way) and not (best is some(found) and is_no_worse_towards(to, ways[found], way)) {
-      best = at
-    }
+// For each carriage, the best route that adds a move to it to one of the sources. There's a move
+// between two carriages if their marks are within reach of each other.
+fn best_moves(
+  kind: Kind,
+  stop: Size,
+  spots: [Spot],
+  sources: [Route?],
+  marks: [Int],
+  reach: Int,
+) -> List<Route?> {
+  rearward = moves_one_way(kind, stop, spots, sources, marks, reach)
+  forward = moves_one_way(kind, stop, spots.reversed(), sources.reversed(), marks.reversed(), reach)
+  List.filled_by(spots.size, at => better(rearward[at], forward[spots.size - 1 - at]))
+}
+
+// The same, for just the moves that go to a later place in the lists.
+fn moves_one_way(
+  kind: Kind,
+  stop: Size,
+  spots: [Spot],
+  sources: [Route?],
+  marks: [Int],
+  reach: Int,
+) -> List<Route?> {
+  // With its head start taken off, a source compares the same way wherever it's going.
+  ranks = List.filled_by(spots.size, at => sources[at].map(route => {
+    Rank { ..route.rank, distance: route.rank.distance - distance(spots[0], spots[at]) }
+  }))
+
+  lowest = window.lowest_before(ranks, marks, reach)
+  List.filled_by(spots.size, at => {
+    from = try lowest[at]
+    (try sources[from]).then(Move { kind, stop, from: spots[from], to: spots[at] })
+  })
+}
+
+fn better(one: Route?, other: Route?) -> Route? {
+  if one is some(first) and other is some(second) and second.rank < first.rank {
+    other
+  } else {
+    one else other
   }
-
-  best
-}
-
-fn is_no_worse_towards(to: Spot, one: Way, other: Way) -> Bool {
-  (a, b) = (one.route.rank, other.route.rank)
-  (a.steps, a.walks, a.distance + distance(one.spot, to), a.stops[..], a.carriages[..])
-    <= (b.steps, b.walks, b.distance + distance(other.spot, to), b.stops[..], b.carriages[..])
-}
-
-fn keep_if_better(edit aboard: Map<CarriageId, Route>, id: CarriageId, route: Route) {
-  if not (aboard.get(id) is some(known) and known.rank <= route.rank) { aboard[id] = route }
 }
