@@ -48,7 +48,12 @@ def ask(stops, units, unit_size, station="S0", name_size=0, body_size=0):
         for stop in range(stops)
     ]
     carriages = [{"number": number + 1, "length_cm": 2500} for number in range(unit_size)]
-    train = {"train": 1, "units": [{"number": n, "carriages": carriages} for n in range(units)]}
+    listed = [{"number": n, "carriages": carriages} for n in range(units)]
+    return run_on(calls, listed, station, body_size)
+
+
+def run_on(calls, units, station="S0", body_size=0):
+    train = {"train": 1, "units": units}
     for path, content in ("/plans/1", {"calls": calls}), ("/compositions/1", {"starts": [train]}):
         bodies[path] = json.dumps({"train": 1, "revision": 1, **content}).encode().ljust(body_size)
 
@@ -58,7 +63,9 @@ def ask(stops, units, unit_size, station="S0", name_size=0, body_size=0):
         [os.environ["PROGRAM"], "1", station], env=settings, capture_output=True, text=True
     )
     sizes = [len(body) for body in bodies.values()]
-    print(f"{stops} stops, {units} units, {sizes} bytes: {time.monotonic() - started:.1f} s")
+    seconds = time.monotonic() - started
+    print(f"{len(calls)} stops, {len(units)} units, {sizes} bytes: {seconds:.1f} s")
+    assert seconds < 10, seconds
     return run
 
 
@@ -75,6 +82,53 @@ def check_advice(units, unit_size, board, name_size=0, body_size=0):
 check_advice(units=500, unit_size=1, board="unit 0; unit 1")
 check_advice(units=125, unit_size=4, board="unit 0 carriages 1, 2")
 check_advice(units=500, unit_size=1, board="unit 0; unit 1", name_size=200, body_size=max_body)
+
+
+# The train has 500 carriages of 1 m. The first platform fits just the first `boardable` of them, and
+# the last fits just the last. The 998 between fit them all, and there's time for any step.
+def routes(unit_sizes, boardable=1, stands=600):
+    calls = [
+        {
+            "station": f"S{stop}", "name": f"S{stop}", "time": "10:00", "stands_s": stands,
+            "front_cm": -49900 if stop == 999 else 0, "facing": "start",
+            "platform": {"name": "1", "length_cm": {0: 100 * boardable, 999: 100}.get(stop, 50000)},
+            "arrives": [{"train": 1}], "departs": [{"train": 1}] if stop < 999 else [],
+        }
+        for stop in range(1000)
+    ]
+    units = [
+        {"number": number, "carriages": [{"number": n + 1, "length_cm": 100} for n in range(size)]}
+        for number, size in unit_sizes.items()
+    ]
+    run = run_on(calls, units)
+    assert run.returncode == 0, run.stderr
+    return [block.splitlines() for block in run.stdout.split("\n\n")[4:]]
+
+
+def to_the_last(*lines):
+    return [["For S999 10:00:", *(f"  {line}." for line in lines)]]
+
+
+singles = {number: 1 for number in range(1, 501)}
+assert routes({41: 500}) == to_the_last(
+    "Board unit 41 carriage 1", "Before S999 10:00, walk through to carriage 500"
+)
+assert routes(singles) == to_the_last(
+    "Board unit 1 carriage 1", "At S1 10:00, step out and board unit 500 carriage 1"
+)
+
+# In these, many routes are equally long.
+assert routes({41: 500}, boardable=499) == to_the_last(
+    "Board unit 41 carriage 499", "Before S999 10:00, walk through to carriage 500"
+)
+assert routes({41: 250, 42: 250}) == to_the_last(
+    "Board unit 41 carriage 1", "At S1 10:00, step out and board unit 42 carriage 250"
+)
+assert routes(singles, stands=330) == to_the_last(
+    "Board unit 1 carriage 1",
+    "At S1 10:00, step out and board unit 200 carriage 1",
+    "At S2 10:00, step out and board unit 500 carriage 1",
+)
 
 # The larger of each pair is near the 16 MiB that the HTTP client accepts.
 for stops in 1001, 72_000:
