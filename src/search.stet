@@ -6,9 +6,9 @@ import ./advice { opens }
 import ./journey { Journey }
 import ./plan { Call }
 import ./platform { Spot }
-import ./route { Kind, Move, Rank, Route, distance }
+import ./route { Move, Route }
+import ./sweep { best_moves }
 import ./train { CarriageId }
-import ./window
 
 const max_steps = 2
 const seconds_to_change = 30
@@ -104,48 +104,4 @@ fn has_gangway(one: Spot, next: Spot) -> Bool {
   one.carriage.id.unit == next.carriage.id.unit
     and not one.carriage.is_closed
     and not next.carriage.is_closed
-}
-
-// For each carriage, the best route that adds a move to it to one of the sources. There's a move
-// between two carriages if their marks are within reach of each other.
-fn best_moves(
-  kind: Kind,
-  stop: Size,
-  spots: [Spot],
-  sources: [Route?],
-  marks: [Int],
-  reach: Int,
-) -> List<Route?> {
-  rearward = moves_one_way(kind, stop, spots, sources, marks, reach)
-  forward = moves_one_way(kind, stop, spots.reversed(), sources.reversed(), marks.reversed(), reach)
-  List.filled_by(spots.size, at => better(rearward[at], forward[spots.size - 1 - at]))
-}
-
-// The same, for just the moves that go to a later place in the lists.
-fn moves_one_way(
-  kind: Kind,
-  stop: Size,
-  spots: [Spot],
-  sources: [Route?],
-  marks: [Int],
-  reach: Int,
-) -> List<Route?> {
-  // With its head start taken off, a source compares the same way wherever it's going.
-  ranks = List.filled_by(spots.size, at => sources[at].map(route => {
-    Rank { ..route.rank, distance: route.rank.distance - distance(spots[0], spots[at]) }
-  }))
-
-  lowest = window.lowest_before(ranks, marks, reach)
-  List.filled_by(spots.size, at => {
-    from = try lowest[at]
-    (try sources[from]).then(Move { kind, stop, from: spots[from], to: spots[at] })
-  })
-}
-
-fn better(one: Route?, other: Route?) -> Route? {
-  if one is some(first) and other is some(second) and second.rank < first.rank {
-    other
-  } else {
-    one else other
-  }
 }
