@@ -74,7 +74,7 @@ pub fn advise(journey: Journey, start: Size, end: Size) -> Advice {
 }
 
 // Wherever its doors are, they open, and there's platform outside them.
-spec fn lets_through(spot: Spot, call: Call) -> Bool {
+pub spec fn lets_through(spot: Spot, call: Call) -> Bool {
   call.doors_open
     and not spot.carriage.is_closed
     and spot.from >= 0

@@ -2,20 +2,19 @@
 //
 // It keeps just the best route into each carriage. That's enough, because two routes that end in
 // one carriage stay in the same order when the same move is added to both.
-import ./advice { opens }
+import ./advice { lets_through, opens }
 import ./journey { Journey }
-import ./plan { Call }
 import ./platform { Spot }
-import ./route { Move, Route }
-import ./sweep { best_moves }
+import ./route { Move, Route, count_of, is_no_worse, middle }
+import ./rules { Halt, can_follow, can_walk, is_allowed, is_route }
+import ./sweep { are_in_order, best_moves, is_as_good, is_made, is_matched }
 import ./train { CarriageId }
+
+part proofs/search
 
 const max_steps = 2
 const seconds_to_change = 30
 const distance_per_second = 200  // A metre, in half centimetres.
-
-// A call, and where the train's carriages stand at it.
-pub data Halt { call: Call, spots: List<Spot> }
 
 // The best route to each stop that no carriage goes straight to, if it has one.
 pub fn routes(journey: Journey, start: Size) -> Map<Size, Route> {
@@ -25,6 +24,13 @@ pub fn routes(journey: Journey, start: Size) -> Map<Size, Route> {
 }
 
 pub fn halts_of(journey: Journey) -> List<Halt> {
+  claim result.size == journey.stands.size
+  claim every at, halt in result {
+    halt.call == journey.plan.stops[at].call and halt.spots == journey.spots(at)
+  }
+
+  claim every halt in result { are_in_order(halt.spots) }
+
   List.filled_by(journey.stands.size, at => {
     Halt { call: journey.plan.stops[at].call, spots: journey.spots(at) }
   })
@@ -33,25 +39,40 @@ pub fn halts_of(journey: Journey) -> List<Halt> {
 // The best route to each stop that has one. If a carriage goes straight there, it's just to board.
 pub fn best_routes(halts: [Halt], start: Size) -> Map<Size, Route> {
   require start < halts.size
+  proved require every halt in halts { are_in_order(halt.spots) }
+  claim every end: Size { is_best_route(result.get(end), halts, start, end) }
 
   var aboard = Map<CarriageId, Route>(), best = Map<Size, Route>()
-  get_in(edit aboard, boardings(halts[start], start), halts[start].spots, start)
+  get_in(edit aboard, boardings(halts, start), halts, start, start)
   for stop in start + 1..halts.size {
-    halt = halts[stop]
-    exits = ways_out(halt, aboard)
-    if exits.filter_map(exit => exit).min_by(route => route.rank) is some(route) {
-      best[stop] = route
+    invariant is_best_aboard(aboard, halts, start, stop)
+    invariant every end: Size {
+      if end < stop { is_best_route(best.get(end), halts, start, end) } else { not best.has(end) }
     }
 
+    exits = ways_out(aboard, halts, start, stop)
+    if best_exit(exits, halts, start, stop) is some(found) { best[stop] = found }
+
     // The exits are all found first, so no route takes two steps at one call.
-    get_in(edit aboard, steps(halt, stop, exits), halt.spots, stop)
+    get_in(edit aboard, steps(exits, halts, start, stop), halts, start, stop)
   }
 
   best
 }
 
+// It's a route, and no route is better. It's none just if there's no route.
+pub spec fn is_best_route(found: Route?, halts: [Halt], start: Int, end: Int) -> Bool {
+  (if found is some(best) { is_route(best.moves, halts, start, end) }) and every moves: List<Move> {
+    if is_route(moves, halts, start, end) { found is some(best) and is_no_worse(best.moves, moves) }
+  }
+}
+
 // Each of these lists has a place for each of a halt's carriages, and any route that ends in it.
-fn boardings(halt: Halt, stop: Size) -> List<Route?> {
+fn boardings(halts: [Halt], stop: Size) -> List<Route?> {
+  proved require stop < halts.size
+  claim are_best_entries(result, halts, stop, stop)
+
+  halt = halts[stop]
   halt.spots.map(spot => {
     if opens(spot, halt.call) {
       Route.empty().then(Move { kind: :board, stop, from: spot, to: spot })
@@ -61,40 +82,164 @@ fn boardings(halt: Halt, stop: Size) -> List<Route?> {
   })
 }
 
-fn ways_out(halt: Halt, aboard: Map<CarriageId, Route>) -> List<Route?> {
+fn ways_out(
+  aboard: Map<CarriageId, Route>,
+  halts: [Halt],
+  _start: Size,
+  stop: Size,
+) -> List<Route?> {
+  proved require stop < halts.size and is_best_aboard(aboard, halts, _start, stop)
+  claim are_best_exits(result, halts, _start, stop)
+
+  halt = halts[stop]
   halt.spots.map(spot => if opens(spot, halt.call) { aboard.get(spot.carriage.id) } else { none })
 }
 
-fn steps(halt: Halt, stop: Size, exits: [Route?]) -> List<Route?> {
+fn best_exit(exits: [Route?], _halts: [Halt], _start: Size, _stop: Size) -> Route? {
+  proved require are_best_exits(exits, _halts, _start, _stop)
+  claim is_best_route(result, _halts, _start, _stop)
+
+  var best: Route? = none
+  for at, exit in exits {
+    invariant best is none or any earlier in 0..at { exits[earlier] == best }
+    invariant every earlier in 0..at { is_as_good(best, exits[earlier]) }
+
+    best = sweep.better(best, exit)
+  }
+
+  best
+}
+
+fn steps(exits: [Route?], halts: [Halt], _start: Size, stop: Size) -> List<Route?> {
+  proved require _start < stop
+    and are_best_exits(exits, halts, _start, stop)
+    and are_in_order(halts[stop].spots)
+  claim are_best_entries(result, halts, _start, stop)
+
+  halt = halts[stop]
   sources: List<Route?> = exits.map(
-    exit => if exit is some(route) and route.rank.steps < max_steps { route } else { none }
+    exit => if exit is some(found) and found.rank.steps < max_steps { found } else { none }
   )
   middles = halt.spots.map(spot => spot.from + spot.to)
   reach = (halt.call.stands - seconds_to_change) * distance_per_second
-  found = best_moves(:step, stop, halt.spots, sources, middles, reach)
-  List.filled_by(found.size, at => if opens(halt.spots[at], halt.call) { found[at] } else { none })
+  stepped = best_moves(:step, stop, halt.spots, sources, middles, reach)
+  prove every to, spot in halt.spots {
+    is_best(
+      if lets_through(spot, halt.call) { stepped[to] } else { none },
+      :entered(spot: spot, stop: stop),
+      halts,
+      _start,
+    )
+  } by {
+    steps_are_best(stepped[to], to, exits, sources, middles, reach, halts, _start, stop)
+  }
+
+  List.filled_by(stepped.size, at => if opens(halt.spots[at], halt.call) {
+    stepped[at]
+  } else {
+    none
+  })
+}
+
+fn walks(entries: [Route?], halts: [Halt], _start: Size, stop: Size) -> List<Route?> {
+  proved require are_best_entries(entries, halts, _start, stop) and are_in_order(halts[stop].spots)
+  claim are_best_walks(result, halts, _start, stop)
+
+  spots = halts[stop].spots
+  marks = corridors(spots)
+  walked = best_moves(:walk, stop, spots, entries, marks, 0)
+  prove every to, spot in spots {
+    is_best(walked[to], :walked(spot: spot, stop: stop), halts, _start)
+  } by {
+    walks_are_best(walked[to], to, entries, marks, halts, _start, stop)
+  }
+
+  walked
 }
 
 // Records the routes that get in at a stop, and the best walk from them to each carriage.
-fn get_in(edit aboard: Map<CarriageId, Route>, entries: [Route?], spots: [Spot], stop: Size) {
-  keep_better(edit aboard, entries, spots)
-  keep_better(edit aboard, best_moves(:walk, stop, spots, entries, corridors(spots), 0), spots)
+fn get_in(
+  edit aboard: Map<CarriageId, Route>,
+  entries: [Route?],
+  halts: [Halt],
+  start: Size,
+  stop: Size,
+) {
+  proved require are_best_entries(entries, halts, start, stop) and are_in_order(halts[stop].spots)
+  proved require is_best_aboard(aboard, halts, start, stop)
+  claim is_best_aboard(aboard, halts, start, stop + 1)
+
+  spec before = aboard
+  walked = walks(entries, halts, start, stop)
+  keep_better(edit aboard, entries, halts[stop].spots)
+  spec between = aboard
+  keep_better(edit aboard, walked, halts[stop].spots)
+  prove every id: CarriageId {
+    is_best(aboard.get(id), :aboard(id: id, stop: stop + 1), halts, start)
+  } by {
+    stays_best(
+      id,
+      before.get(id),
+      between.get(id),
+      aboard.get(id),
+      entries,
+      walked,
+      halts,
+      start,
+      stop,
+    )
+  }
 }
 
 fn keep_better(edit aboard: Map<CarriageId, Route>, found: [Route?], spots: [Spot]) {
+  proved require found.size == spots.size
+  claim every id: CarriageId {
+    is_kept(id, (old aboard).get(id), aboard.get(id), found, spots, spots.size)
+  }
+
   for at, spot in spots {
-    route = found[at] else continue
+    invariant every id: CarriageId {
+      is_kept(id, (old aboard).get(id), aboard.get(id), found, spots, at)
+    }
+
+    offered = found[at] else continue
     id = spot.carriage.id
-    if not (aboard.get(id) is some(known) and known.rank <= route.rank) { aboard[id] = route }
+    if aboard.get(id) is some(known) {
+      proof route.ranks_agree(known, offered)
+      proof route.ranks_agree(offered, known)
+      if known.rank <= offered.rank { continue }
+    }
+
+    aboard[id] = offered
   }
 }
 
 // Gives two carriages the same number just if there's a walk between them.
 fn corridors(spots: [Spot]) -> List<Int> {
+  proved require are_in_order(spots)
+  claim sweep.is_monotonic(result) and are_corridors(result, spots)
+
   var numbers = List<Int>()
   for at, spot in spots {
+    invariant numbers.size == at and every done in 0..at { numbers[done] <= done }
+    invariant every last in 0..at {
+      every first in 0..last {
+        numbers[first] <= numbers[last]
+          and (numbers[first] == numbers[last]) == is_corridor(spots, first, last)
+      }
+    }
+
     is_joined = at > 0 and has_gangway(spots[at - 1], spot)
     numbers.push(if is_joined { numbers[at - 1] } else { at })
+  }
+
+  prove every last in 0..spots.size {
+    every first in 0..last {
+      can_walk(spots[first], spots[last], spots) == is_corridor(spots, first, last)
+        and can_walk(spots[last], spots[first], spots) == is_corridor(spots, first, last)
+    }
+  } by {
+    corridor_can_be_walked(spots, first, last)
   }
 
   numbers

@@ -1,4 +1,5 @@
 import ./composition { ListedUnit }
+import ./plan { Call }
 import ./platform { Platform }
 import ./samples { call, composition_of, part, plan_of, unit, whole }
 

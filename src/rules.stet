@@ -1,0 +1,66 @@
+// What counts as a route, in the words of README.md. The search is proved against this.
+import ./advice { lets_through }
+import ./plan { Call }
+import ./platform { Spot }
+import ./route { Move, boards_once, count_of, gap, middle }
+
+// A call, and where the train's carriages stand at it.
+pub data Halt { call: Call, spots: List<Spot> }
+
+// It begins at `start`, and ends in a carriage that can be left at `end`.
+pub spec fn is_route(moves: [Move], halts: [Halt], start: Int, end: Int) -> Bool {
+  can_follow(moves, halts, start)
+    and moves[moves.size - 1].stop < end < halts.size
+    and any spot in halts[end].spots {
+      spot.carriage.id == moves[moves.size - 1].to.carriage.id
+        and lets_through(spot, halts[end].call)
+    }
+}
+
+// Each move is allowed, and goes from the carriage that the one before it went to. Two walks in a
+// row count as one.
+pub spec fn can_follow(moves: [Move], halts: [Halt], start: Int) -> Bool {
+  opaque
+
+  claim if result {
+    moves.size > 0 and boards_once(moves) and start <= moves[moves.size - 1].stop < halts.size
+  }
+
+  last = moves.last() else return false
+  if last.stop >= halts.size or not is_allowed(last, halts[last.stop]) { return false }
+
+  earlier = moves[..moves.size - 1]
+  if earlier.size == 0 { return last.kind is :board and last.stop == start }
+  can_follow(earlier, halts, start) and comes_next(last, earlier)
+}
+
+pub spec fn comes_next(move: Move, earlier: [Move]) -> Bool {
+  before = earlier.last() else return false
+  match move.kind {
+    :board => false
+    :step => before.stop < move.stop
+      and before.to.carriage.id == move.from.carriage.id
+      and count_of(:step, earlier) < 2
+    :walk => before.stop == move.stop and before.to == move.from and before.kind is not :walk
+  }
+}
+
+pub spec fn is_allowed(move: Move, halt: Halt) -> Bool {
+  halt.spots.has(move.from) and halt.spots.has(move.to) and match move.kind {
+    :board => move.from == move.to and lets_through(move.to, halt.call)
+    :step => move.from != move.to
+      and lets_through(move.from, halt.call)
+      and lets_through(move.to, halt.call)
+      and 200 * 30 + gap(move.from, move.to) <= 200 * halt.call.stands
+    :walk => move.from != move.to and can_walk(move.from, move.to, halt.spots)
+  }
+}
+
+// These two carriages and all between them are open, and in one unit.
+pub spec fn can_walk(from: Spot, to: Spot, spots: [Spot]) -> Bool {
+  every spot in spots {
+    if min(middle(from), middle(to)) <= middle(spot) <= max(middle(from), middle(to)) {
+      spot.carriage.id.unit == from.carriage.id.unit and not spot.carriage.is_closed
+    }
+  }
+}
