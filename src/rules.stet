@@ -1,5 +1,6 @@
 // What counts as a route, in the words of README.md. The search is proved against this.
 import ./advice { lets_through }
+import ./journey { Journey }
 import ./plan { Call }
 import ./platform { Spot }
 import ./route { Move, boards_once, count_of, gap, middle }
@@ -61,6 +62,27 @@ pub spec fn can_walk(from: Spot, to: Spot, spots: [Spot]) -> Bool {
   every spot in spots {
     if min(middle(from), middle(to)) <= middle(spot) <= max(middle(from), middle(to)) {
       spot.carriage.id.unit == from.carriage.id.unit and not spot.carriage.is_closed
+    }
+  }
+}
+
+// A carriage can be boarded at one stop and left at the other, so the table offers it.
+pub spec fn goes_straight(halts: [Halt], start: Int, end: Int) -> Bool {
+  0 <= start < end < halts.size and any spot in halts[start].spots {
+    lets_through(spot, halts[start].call) and any later in halts[end].spots {
+      later.carriage.id == spot.carriage.id and lets_through(later, halts[end].call)
+    }
+  }
+}
+
+// Unless a walk comes next, the carriage that a move leads to goes on to the next step or the end.
+pub spec fn is_carried_along(moves: [Move], journey: Journey, end: Int) -> Bool {
+  every at, move in moves {
+    if at == moves.size - 1 {
+      journey.carries(move.to.carriage.id, move.stop, end)
+    } else {
+      moves[at + 1].kind is :walk
+        or journey.carries(move.to.carriage.id, move.stop, moves[at + 1].stop)
     }
   }
 }

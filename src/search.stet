@@ -6,7 +6,7 @@ import ./advice { lets_through, opens }
 import ./journey { Journey }
 import ./platform { Spot }
 import ./route { Move, Route, count_of, is_no_worse, middle }
-import ./rules { Halt, can_follow, can_walk, is_allowed, is_route }
+import ./rules { Halt, can_follow, can_walk, goes_straight, is_allowed, is_carried_along, is_route }
 import ./sweep { are_in_order, best_moves, is_as_good, is_made, is_matched }
 import ./train { CarriageId }
 
@@ -18,8 +18,31 @@ const distance_per_second = 200  // A metre, in half centimetres.
 
 // The best route to each stop that no carriage goes straight to, if it has one.
 pub fn routes(journey: Journey, start: Size) -> Map<Size, Route> {
-  var best = best_routes(halts_of(journey), start)
-  best.retain((_, route) => route.moves.size > 1)
+  spec halts = halts_of(journey)
+  claim every end: Size {
+    if goes_straight(halts, start, end) {
+      not result.has(end)
+    } else {
+      is_best_route(result.get(end), halts, start, end)
+    }
+  }
+
+  // Whoever follows a route is never taken off on another line, or left behind.
+  claim every end, found in result { is_carried_along(found.moves, journey, end) }
+
+  all_halts = halts_of(journey)
+  var best = best_routes(all_halts, start)
+  prove every end: Size {
+    goes_straight(all_halts, start, end) == (best.get(end) is some(found) and found.moves.size == 1)
+  } by {
+    straight_is_best(best.get(end), all_halts, start, end)
+  }
+
+  prove every end, found in best { is_carried_along(found.moves, journey, end) } by {
+    rides_are_carried(found.moves, journey, all_halts, start, end)
+  }
+
+  best.retain((_, found) => found.moves.size > 1)
   best
 }
 
@@ -30,6 +53,7 @@ pub fn halts_of(journey: Journey) -> List<Halt> {
   }
 
   claim every halt in result { are_in_order(halt.spots) }
+  claim are_halts_of(result, journey)
 
   List.filled_by(journey.stands.size, at => {
     Halt { call: journey.plan.stops[at].call, spots: journey.spots(at) }

@@ -315,3 +315,68 @@ proof fn stays_best(
     }
   }
 }
+
+// Just boarding ranks before any route that has a move.
+proof fn straight_is_best(found: Route?, halts: [Halt], start: Size, end: Size) {
+  require is_best_route(found, halts, start, end)
+  claim goes_straight(halts, start, end) == (found is some(best) and best.moves.size == 1)
+  claim if found is some(best) { best.moves.size > 0 }
+
+  if found is some(best) { comes_apart(best.moves, halts, start) }
+  if start < end < halts.size {
+    prove every spot in halts[start].spots {
+      if lets_through(spot, halts[start].call) and any later in halts[end].spots {
+        later.carriage.id == spot.carriage.id and lets_through(later, halts[end].call)
+      } {
+        found is some(best) and best.moves.size == 1
+      }
+    } by {
+      spec board = Move { kind: :board, stop: start, from: spot, to: spot }
+      spec moves: List<Move> = [board]
+      adds_on([], board, halts, start)
+      prove is_route(moves, halts, start, end)
+      prove count_of(:step, moves) == 0 and count_of(:walk, moves) == 0
+      prove found is some(best) and is_no_worse(best.moves, moves)
+    }
+  }
+}
+
+spec fn are_halts_of(halts: [Halt], journey: Journey) -> Bool {
+  halts.size == journey.stands.size and every at, halt in halts {
+    every spot in halt.spots { journey.copies_at(spot.carriage.id, at) > 0 }
+  }
+}
+
+proof fn rides_are_carried(moves: [Move], whole: Journey, halts: [Halt], start: Int, end: Int) {
+  require are_halts_of(halts, whole), can_follow(moves, halts, start)
+
+  spec last = moves[moves.size - 1]
+
+  require last.stop < end < halts.size, whole.copies_at(last.to.carriage.id, end) > 0
+
+  claim is_carried_along(moves, whole, end)
+
+  comes_apart(moves, halts, start)
+  journey.is_carried(whole, last.to.carriage.id, last.stop, end)
+  steps_are_carried(moves, whole, halts, start)
+}
+
+proof fn steps_are_carried(moves: [Move], whole: Journey, halts: [Halt], start: Int) {
+  require are_halts_of(halts, whole), can_follow(moves, halts, start)
+  claim every at in 0..moves.size - 1 {
+    moves[at + 1].kind is :walk
+      or whole.carries(moves[at].to.carriage.id, moves[at].stop, moves[at + 1].stop)
+  }
+
+  decreases moves.size
+
+  spec (earlier, last) = (moves[..moves.size - 1], moves[moves.size - 1])
+  comes_apart(moves, halts, start)
+  if earlier.last() is some(before) {
+    comes_apart(earlier, halts, start)
+    steps_are_carried(earlier, whole, halts, start)
+    if last.kind is :step {
+      journey.is_carried(whole, before.to.carriage.id, before.stop, last.stop)
+    }
+  }
+}
