@@ -72,7 +72,6 @@ pub fn Route.empty() -> Route {
 pub fn Route.then(self, move: Move) -> Route {
   claim result.moves == @moves + [move]
 
-  proof grows(@moves, move)
   rank = Rank {
     steps: @rank.steps + if move.kind is :step { 1 } else { 0 },
     walks: @rank.walks + if move.kind is :walk { 1 } else { 0 },

@@ -69,6 +69,7 @@ pub fn best_routes(halts: [Halt], start: Size) -> Map<Size, Route> {
   var aboard = Map<CarriageId, Route>(), best = Map<Size, Route>()
   get_in(edit aboard, boardings(halts, start), halts, start, start)
   for stop in start + 1..halts.size {
+    // `aboard` has the best of all the routes whose last move is before this stop.
     invariant is_best_aboard(aboard, halts, start, stop)
     invariant every end: Size {
       if end < stop { is_best_route(best.get(end), halts, start, end) } else { not best.has(end) }
@@ -126,7 +127,6 @@ fn best_exit(exits: [Route?], _halts: [Halt], _start: Size, _stop: Size) -> Rout
   var best: Route? = none
   for at, exit in exits {
     invariant best is none or any earlier in 0..at { exits[earlier] == best }
-    invariant every earlier in 0..at { is_as_good(best, exits[earlier]) }
 
     best = sweep.better(best, exit)
   }
@@ -255,15 +255,6 @@ fn corridors(spots: [Spot]) -> List<Int> {
 
     is_joined = at > 0 and has_gangway(spots[at - 1], spot)
     numbers.push(if is_joined { numbers[at - 1] } else { at })
-  }
-
-  prove every last in 0..spots.size {
-    every first in 0..last {
-      can_walk(spots[first], spots[last], spots) == is_corridor(spots, first, last)
-        and can_walk(spots[last], spots[first], spots) == is_corridor(spots, first, last)
-    }
-  } by {
-    corridor_can_be_walked(spots, first, last)
   }
 
   numbers

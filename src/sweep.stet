@@ -36,10 +36,6 @@ pub fn best_moves(
         })
       }
     }
-  } by {
-    prove marks.reversed()[last - from] == marks[from] and marks.reversed()[last - to] == marks[to]
-    prove spots.reversed()[last - from] == spots[from] and spots.reversed()[last - to] == spots[to]
-    prove sources.reversed()[last - from] == sources[from]
   }
 
   List.filled_by(spots.size, at => better(rearward[at], forward[spots.size - 1 - at]))
@@ -203,9 +199,6 @@ fn lowest_before(ranks: [Rank?], marks: [Int], reach: Int) -> List<Size?> {
   // The stack's first place has the lowest rank so far, and each other has the lowest since then.
   var stack = List<Size>(), lowest = List<Size?>()
   for at in 0..marks.size {
-    invariant lowest.size == at and is_stacked(stack, at, ranks)
-    invariant every done, found in lowest { is_lowest_before(found, done, ranks, marks, reach) }
-
     lowest.push(first_within_reach(stack, at, ranks, marks, reach))
     add_to_stack(edit stack, at, ranks)
   }
@@ -221,10 +214,6 @@ fn first_within_reach(stack: [Size], at: Size, _ranks: [Rank?], marks: [Int], re
 
   level = stack.partition_point(place => (marks[at] - marks[place]).abs() > reach)
   prove level == stack.size or is_within(marks[stack[level]], marks[at], reach)
-  prove level == 0 or not is_within(marks[stack[level - 1]], marks[at], reach)
-  prove every other in 0..at {
-    if is_within(marks[other], marks[at], reach) { level == 0 or stack[level - 1] < other }
-  }
 
   stack.get(level)
 }

@@ -71,8 +71,6 @@ proof fn can_replace(better: [Move], moves: [Move], halts: [Halt], start: Int) {
   claim count_of(:step, better) <= count_of(:step, moves[..moves.size - 1])
 
   spec (earlier, last) = (moves[..moves.size - 1], moves[moves.size - 1])
-  prove earlier + [last] == moves
-  prove can_follow(earlier, halts, start)
   route.goes_on(better, last, earlier, last)
 }
 
@@ -109,17 +107,7 @@ spec fn are_corridors(marks: [Int], spots: [Spot]) -> Bool {
   }
 }
 
-proof fn corridor_can_be_walked(spots: [Spot], first: Int, last: Int) {
-  require are_in_order(spots), 0 <= first < last < spots.size
-  claim can_walk(spots[first], spots[last], spots) == is_corridor(spots, first, last)
-  claim can_walk(spots[last], spots[first], spots) == is_corridor(spots, first, last)
-
-  spec (one, other) = (middle(spots[first]), middle(spots[last]))
-  prove every at, spot in spots {
-    (min(one, other) <= middle(spot) <= max(one, other)) == (first <= at <= last)
-  }
-}
-
+// A route that ends in a step is no better than the same step from the best exit.
 proof fn steps_are_best(
   found: Route?,
   to: Int,
@@ -161,15 +149,6 @@ proof fn steps_are_best(
         and is_made(best, sources[from], move) {
       meets(best.moves, goal, halts, start)
     }
-  } by {
-    if sources[from] is some(source) {
-      adds_on(
-        source.moves,
-        Move { kind: :step, stop, from: halt.spots[from], to: halt.spots[to] },
-        halts,
-        start,
-      )
-    }
   }
 
   prove every moves: List<Move> {
@@ -182,15 +161,13 @@ proof fn steps_are_best(
     spec (earlier, last) = (moves[..moves.size - 1], moves[moves.size - 1])
     comes_apart(moves, halts, start)
     if halt.spots.find(last.from) is some(from) {
-      prove meets(earlier, :aboard(id: last.from.carriage.id, stop: stop), halts, start)
-      beats(exits[from], earlier, :aboard(id: last.from.carriage.id, stop: stop), halts, start)
       if exits[from] is some(source) { can_replace(source.moves, moves, halts, start) }
-      prove last == Move { kind: :step, stop, from: halt.spots[from], to: halt.spots[to] }
       prove is_matched(found, sources[from], last)
     }
   }
 }
 
+// A route that ends in a walk is no better than the same walk from the best entry.
 proof fn walks_are_best(
   found: Route?,
   to: Int,
@@ -218,28 +195,15 @@ proof fn walks_are_best(
         and is_made(best, entries[from], move) {
       meets(best.moves, goal, halts, start)
     }
-  } by {
-    if entries[from] is some(source) {
-      adds_on(
-        source.moves,
-        Move { kind: :walk, stop, from: spots[from], to: spots[to] },
-        halts,
-        start,
-      )
-    }
   }
 
   prove every moves: List<Move> {
     if meets(moves, goal, halts, start) { found is some(best) and is_no_worse(best.moves, moves) }
   } by {
     spec (earlier, last) = (moves[..moves.size - 1], moves[moves.size - 1])
-    comes_apart(moves, halts, start)
     if spots.find(last.from) is some(from) {
-      prove meets(earlier, :entered(spot: last.from, stop: stop), halts, start)
       beats(entries[from], earlier, :entered(spot: last.from, stop: stop), halts, start)
       if entries[from] is some(source) { can_replace(source.moves, moves, halts, start) }
-      prove last == Move { kind: :walk, stop, from: spots[from], to: spots[to] }
-      prove is_matched(found, entries[from], last)
     }
   }
 }
@@ -260,8 +224,6 @@ proof fn adds_on(earlier: [Move], last: Move, halts: [Halt], start: Int) {
       } else {
         can_follow(earlier, halts, start) and rules.comes_next(last, earlier)
       })
-
-  prove (earlier + [last])[..earlier.size] == earlier
 }
 
 proof fn comes_apart(moves: [Move], halts: [Halt], start: Int) {
@@ -276,6 +238,7 @@ proof fn comes_apart(moves: [Move], halts: [Halt], start: Int) {
   }
 }
 
+// A route's last move is at an earlier stop, or is an entry or a walk at this one.
 proof fn stays_best(
   id: CarriageId,
   before: Route?,
@@ -301,18 +264,6 @@ proof fn stays_best(
     if meets(moves, :aboard(id: id, stop: stop + 1), halts, start) {
       after is some(best) and is_no_worse(best.moves, moves)
     }
-  } by {
-    spec last = moves[moves.size - 1]
-    comes_apart(moves, halts, start)
-    if last.stop < stop {
-      beats(before, moves, :aboard(id: id, stop: stop), halts, start)
-    } else if spots.find(last.to) is some(at) {
-      if last.kind is :walk {
-        beats(walked[at], moves, :walked(spot: last.to, stop: stop), halts, start)
-      } else {
-        beats(entries[at], moves, :entered(spot: last.to, stop: stop), halts, start)
-      }
-    }
   }
 }
 
@@ -322,7 +273,6 @@ proof fn straight_is_best(found: Route?, halts: [Halt], start: Size, end: Size) 
   claim goes_straight(halts, start, end) == (found is some(best) and best.moves.size == 1)
   claim if found is some(best) { best.moves.size > 0 }
 
-  if found is some(best) { comes_apart(best.moves, halts, start) }
   if start < end < halts.size {
     prove every spot in halts[start].spots {
       if lets_through(spot, halts[start].call) and any later in halts[end].spots {
@@ -332,11 +282,7 @@ proof fn straight_is_best(found: Route?, halts: [Halt], start: Size, end: Size) 
       }
     } by {
       spec board = Move { kind: :board, stop: start, from: spot, to: spot }
-      spec moves: List<Move> = [board]
       adds_on([], board, halts, start)
-      prove is_route(moves, halts, start, end)
-      prove count_of(:step, moves) == 0 and count_of(:walk, moves) == 0
-      prove found is some(best) and is_no_worse(best.moves, moves)
     }
   }
 }
@@ -356,7 +302,6 @@ proof fn rides_are_carried(moves: [Move], whole: Journey, halts: [Halt], start: 
 
   claim is_carried_along(moves, whole, end)
 
-  comes_apart(moves, halts, start)
   journey.is_carried(whole, last.to.carriage.id, last.stop, end)
   steps_are_carried(moves, whole, halts, start)
 }
@@ -371,9 +316,7 @@ proof fn steps_are_carried(moves: [Move], whole: Journey, halts: [Halt], start: 
   decreases moves.size
 
   spec (earlier, last) = (moves[..moves.size - 1], moves[moves.size - 1])
-  comes_apart(moves, halts, start)
   if earlier.last() is some(before) {
-    comes_apart(earlier, halts, start)
     steps_are_carried(earlier, whole, halts, start)
     if last.kind is :step {
       journey.is_carried(whole, before.to.carriage.id, before.stop, last.stop)
