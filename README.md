@@ -1,7 +1,8 @@
 # Which Carriage Goes Where
 A command that tells you where to stand for a train that splits, couples or reverses on its way. It
 joins a stopping plan from one service to the train's units from another, and prints a diagram and
-advice for every destination.
+advice for every destination. If no carriage goes straight there, it tells you how to move along
+the train.
 
 ## Running it
     which-carriage TRAIN STATION [--at HH:MM]
@@ -42,6 +43,10 @@ If the table offers no carriage of a unit for the call that its line names, the 
 
     Unit 4011 runs as far as Groningen, but don't board it for that stop.
 
+But if the route to that call begins in the unit, it's:
+
+    Unit 41 runs as far as B, but you must move on the way for that stop.
+
 If the services disagree, both are read again after a second, up to three reads in all. If they still
 do, or there's no usable composition, the advice has no positions, and says why. It counts as a
 disagreement too if either service gave a newer revision than the plan's at an earlier read.
@@ -54,6 +59,54 @@ disagreement too if either service gave a newer revision than the plan's at an e
 | 3 | No usable plan |
 | 4 | Advice without positions |
 | 5 | The output couldn't be written |
+
+## Routes
+The table only recommends carriages that go straight there. A destination that has none gets a route,
+if there is one. `tmp/main 545 RTD` prints this.
+
+    Train 545 at Rotterdam Centraal, 10:05, platform 14
+
+    Unit          <----- 4011 ------
+    Carriage      [ 1  ][ 2  ][  3  ]
+    Platform  |=== A ====|=== B ====|==== C ====|=== D ====|=== E ====|==== F ====|
+
+    Unit 4011 runs as far as Groningen.
+    Trains 545 and 1745 are coupled at Gouda.
+    Train 545 reverses at Utrecht Centraal.
+    The train divides at Zwolle.
+
+    To                   Time   Zone  Board
+    Gouda                10:24  A B   any carriage
+    Utrecht Centraal     10:49  A B   any carriage
+    Amersfoort Centraal  11:04  A B   any carriage
+    Zwolle               11:45  A B   any carriage
+    Meppel               12:01  -     none without a move: see below
+    Leeuwarden           12:46  -     none without a move: see below
+    Assen                12:25  A B   any carriage
+    Groningen            12:42  A B   any carriage
+
+    For Meppel 12:01:
+      Board unit 4011 carriage 3, in zone B.
+      At Gouda 10:24, step out and board unit 4240 carriage 2, in zone D.
+
+    For Leeuwarden 12:46:
+      Board unit 4011 carriage 3, in zone B.
+      At Gouda 10:24, step out and board unit 4240 carriage 1, in zone C.
+
+A route begins in a carriage that you can board here, and ends in one that you can leave there. It has
+two kinds of move.
+- A **walk** takes you to another carriage of the same unit, between calls, as in `Before Meppel 12:01,
+  walk through to carriage 2.` It never enters or passes a closed carriage. There's always time for it.
+- A **step** takes you along the platform to any other carriage of the train, at a call on the way. The
+  doors must open, and both carriages must be open and wholly beside the platform. A route has two steps
+  at most, at different calls.
+
+**A step assumes that you walk a metre a second** (3.6 km/h), from one carriage's middle to the other's,
+and take 30 seconds more to get out and in. The train must stand for at least that long.
+
+The route that's given has the fewest steps, then the fewest walks, then the least distance in all, then
+the earliest steps, and then the lowest unit and carriage numbers in the order that it names them. Its
+zones only say where a carriage's middle is, so check the numbers. Advice without positions has no routes.
 
 ## What the services send
 demo/ has an example of each answer. Both have the `train` that was asked for and a whole-number
@@ -116,6 +169,11 @@ advice is for the first.
 - The destinations are just the stops that the plan leads on to, which include all that a carriage gets
   to. The split found for each is the last on the way there, and none is found only if there's none.
 - The stop found as a unit's last is the last destination that it calls at with the doors open.
+- A route begins in a carriage that can be boarded here, and ends in one that can be left at the
+  destination. Each move follows the rules above, and starts where the last one ended. The train carries
+  you from each move to the next step, or to the destination.
+- A route is found just when no carriage goes straight there and some route does, and no route is better.
+  That's among routes that never have two walks in a row, since one walk would do for both.
 - The diagram's columns keep the ends of all the pieces that are drawn in order, and different ones apart.
 
 **Where the proofs stop.** They begin once the JSON has been read, and end at those answers, before
@@ -134,6 +192,10 @@ isn't used.
   four trains at a call, and divides one into up to four.
 - That a unit's line warns just when the row that it names offers none of the unit. The printed line is
   compared with the printed row.
+- The words, zones and blocks of the routes, the rows and the units' lines that point to them, and that
+  routes are looked for whenever a row has no carriage. They're compared with those of a passenger who
+  tries every route on the model railway.
+- That a run at the limits takes under 10 seconds. The slowest that were tried take about one.
 - The drawing. It's read back too, to check that each carriage is above the zones that it stands in,
   and below its unit's number and an arrow that points the right way.
 - That sound plans and compositions are accepted, right up to each limit, and that services which agree

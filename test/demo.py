@@ -46,6 +46,39 @@ Assen                12:25  B        unit 4011
 Groningen            12:42  B        unit 4011
 """, gouda.stdout
 
+rotterdam = run("545", "RTD")
+assert rotterdam.returncode == 0, rotterdam
+assert rotterdam.stdout == """\
+Train 545 at Rotterdam Centraal, 10:05, platform 14
+
+Unit          <----- 4011 ------
+Carriage      [ 1  ][ 2  ][  3  ]
+Platform  |=== A ====|=== B ====|==== C ====|=== D ====|=== E ====|==== F ====|
+
+Unit 4011 runs as far as Groningen.
+Trains 545 and 1745 are coupled at Gouda.
+Train 545 reverses at Utrecht Centraal.
+The train divides at Zwolle.
+
+To                   Time   Zone  Board
+Gouda                10:24  A B   any carriage
+Utrecht Centraal     10:49  A B   any carriage
+Amersfoort Centraal  11:04  A B   any carriage
+Zwolle               11:45  A B   any carriage
+Meppel               12:01  -     none without a move: see below
+Leeuwarden           12:46  -     none without a move: see below
+Assen                12:25  A B   any carriage
+Groningen            12:42  A B   any carriage
+
+For Meppel 12:01:
+  Board unit 4011 carriage 3, in zone B.
+  At Gouda 10:24, step out and board unit 4240 carriage 2, in zone D.
+
+For Leeuwarden 12:46:
+  Board unit 4011 carriage 3, in zone B.
+  At Gouda 10:24, step out and board unit 4240 carriage 1, in zone C.
+""", rotterdam.stdout
+
 # The train has reversed at Utrecht, so its order is now the opposite of Gouda's.
 amersfoort = run("545", "AMF")
 assert "[4][3][2][1][3][2][1]" in amersfoort.stdout.replace(" ", ""), amersfoort
