@@ -1,9 +1,10 @@
 # Notes
 
 ## Open questions about the spec
-- May a route take both of its steps at one call? Each might fit in `stands_s` when the two together
-  don't, and the train would leave without me. If they do fit together, one step does the same job. So
-  a route has one step at a call at most.
+- What should `--to` say if the row's zones have a `*`? A plain `stand in zone A.` could put me in a
+  wrong carriage, against rule 5. So for just those rows the sentence goes on, with a warning and the
+  row's words: `For Meppel 10:00, stand in zone A, but a wrong carriage stops there too, so board only
+  unit 40 carriage 2.` Is that the wording you want?
 
 ## Rules that must always hold
 1. The table never sends me to a carriage that doesn't reach my destination.
@@ -11,8 +12,8 @@
    the platform there. Every other carriage that gets there is offered.
 3. A reversal exactly reverses the order of the carriages.
 4. A split or a coupling never loses, repeats or shuffles a carriage.
-5. If the table tells me to stand in a zone, with no warning, every carriage in that zone is right for
-   me. A route's zone only locates the carriage that it numbers.
+5. If the table or `--to` tells me to stand in a zone, with no warning, every carriage in that zone is
+   right for me. A route's zone only locates the carriage that it numbers.
 6. While the two services disagree, I'm given no positions, and I'm told so, even if I'm refused.
 7. A plan is never passed off as sound once a usable answer in that run has had a newer revision.
 8. I'm never given advice that rests on an answer with a field that the program doesn't know.
@@ -23,6 +24,9 @@
 12. I'm given a route just when no carriage takes me straight there and some route does, and it's the
     best one by README.md's order.
 13. At the limits on size, a run takes under 10 seconds, apart from waiting for the services.
+14. A route has one step at a call at most.
+15. With `--to`, I'm never given a zone, carriage or route that the full advice doesn't give for that
+    stop.
 
 ## Other rules
 - The two JSON formats are the program's own, so a real feed needs an adapter.
@@ -43,6 +47,8 @@
 - Where trains join or divide, any of their numbers finds the call. Elsewhere, only the number that the
   plan gives there does.
 - STATION matches codes and names alike. If it's one call's code and another's name, `--at` chooses.
+- `--at` only chooses where I board. `--to` answers for every destination that it matches, by code or by
+  name, and those answers never share a block.
 - Each call to a service is tried up to three times, for 5 s each.
 - If the planner is down at a reread, or its answer is unusable, its last plan is told without
   positions. If it has withdrawn the plan, there's no advice.
