@@ -2,13 +2,12 @@
 import printf
 import unicode
 import ./advice { Obstacle, Standing }
-import ./choice { Choice, Pick, by_unit }
+import ./choice { Pick, by_unit }
 import ./diagram
 import ./directions { directions, name_and_time }
 import ./journey { Disagreement, Journey }
 import ./plan { Call, Plan }
-import ./route { Route }
-import ./search
+import ./row { Row, rows_for }
 import ./train { order }
 import ./trip
 
@@ -16,35 +15,16 @@ pub fn with_positions(journey: Journey, train: u32, start: Size) -> Text {
   plan = journey.plan
   ends = trip.destinations(plan, start)
   spots = journey.spots(start)
+  rows = rows_for(journey, start, ends)
 
-  var choices = List<Choice>(), standings = List<Standing>()
-  for end in ends {
-    advised = advice.advise(journey, start, end)
-    choices.push(advised.choice)
-    standings.push(advised.standing)
-  }
-
-  // The search is the slowest part, and most journeys don't need it.
-  routes = if choices.has(:no_carriage) {
-    search.routes(journey, start)
-  } else {
-    Map<Size, Route>()
-  }
-
-  var rows: List<List<Text>> = [["To", "Time", "Zone", "Board"]]
-  for at, end in ends {
-    call = plan.stops[end].call
-    board = if routes.has(end) {
-      "none without a move: see below"
-    } else {
-      what_to_board(choices[at], advice.obstacle(journey, start, end))
-    }
-
-    rows.push([call.name, call.time, zone_letters(standings[at]), board])
+  var cells: List<List<Text>> = [["To", "Time", "Zone", "Board"]]
+  for row in rows {
+    call = plan.stops[row.end].call
+    cells.push([call.name, call.time, zone_letters(row.standing), what_to_board(row)])
   }
 
   var legend = List<Text>()
-  if standings.any(standing => standing.is_shared) {
+  if rows.any(row => row.standing.is_shared) {
     legend.push("* A wrong carriage stops in this zone too, so check the numbers as you board.")
   }
 
@@ -53,10 +33,10 @@ pub fn with_positions(journey: Journey, train: u32, start: Size) -> Text {
   paragraphs([
     lines([heading(plan.stops[start].call, train)]),
     diagram.draw(journey, start),
-    lines(unit_endings(journey, start, ends, choices, routes) + changes(plan, start, ends)),
-    unicode.format_table(rows, []),
+    lines(unit_endings(journey, start, ends, rows) + changes(plan, start, ends)),
+    unicode.format_table(cells, []),
     lines(legend),
-    route_blocks(plan, ends, routes),
+    route_blocks(plan, rows),
   ])
 }
 
@@ -125,26 +105,20 @@ fn heading(call: Call, train: u32) -> Text {
   "Train {train} at {call.name}, {call.time}, platform {call.platform.name}"
 }
 
-// How far each unit goes, in the diagram's order. `choices` has what the table offers for each end.
-fn unit_endings(
-  journey: Journey,
-  start: Size,
-  ends: [Size],
-  choices: [Choice],
-  routes: Map<Size, Route>,
-) -> List<Text> {
+// How far each unit goes, in the diagram's order. There's a row for each end.
+fn unit_endings(journey: Journey, start: Size, ends: [Size], rows: [Row]) -> List<Text> {
   last = last_stops(journey, ends)
   by_unit(journey.spots(start)).map((unit, _) => match last.get(unit) {
     some(at) => "Unit {unit} runs as far as {journey.plan.stops[ends[at]].call.name}"
-      + warning(unit, choices[at], routes.get(ends[at]))
+      + warning(unit, rows[at])
     none => "Unit {unit} takes no passengers from here."
   })
 }
 
-fn warning(unit: u32, choice: Choice, route: read Route?) -> Text {
-  if choice.offers_some_of(unit) {
+fn warning(unit: u32, row: Row) -> Text {
+  if row.choice.offers_some_of(unit) {
     "."
-  } else if route?.moves[0].to.carriage.id.unit == unit {
+  } else if row.route?.moves[0].to.carriage.id.unit == unit {
     ", but you must move on the way for that stop."
   } else {
     ", but don't board it for that stop."
@@ -221,12 +195,12 @@ fn changes(plan: Plan, start: Size, ends: [Size]) -> List<Text> {
 }
 
 // Destinations whose directions read the same share a block.
-fn route_blocks(plan: Plan, ends: [Size], routes: Map<Size, Route>) -> Text {
+fn route_blocks(plan: Plan, rows: [Row]) -> Text {
   var blocks = Map<Text, List<Text>>()
-  for end in ends {
-    route = routes.get(end) else continue
-    text = lines(directions(route, plan, end))
-    blocks.get_or_insert(text, []).push(name_and_time(plan.stops[end].call))
+  for row in rows {
+    route = row.route else continue
+    text = lines(directions(route, plan, row.end))
+    blocks.get_or_insert(text, []).push(name_and_time(plan.stops[row.end].call))
   }
 
   paragraphs(blocks.map((text, places) => lines(["For {places.join(", ")}:"]) + text))
@@ -239,16 +213,21 @@ fn zone_letters(standing: Standing) -> Text {
     .join(" ")
 }
 
-fn what_to_board(choice: Choice, obstacle: Obstacle?) -> Text {
-  match choice {
-    :no_carriage => match obstacle {
-      some(:doors_shut) => "none: the doors stay shut there"
-      some(:out_of_reach) => "none: no carriage from here goes there"
-      some(:short_platform) | none => "none: no open carriage is beside both platforms"
-    }
+fn what_to_board(row: Row) -> Text {
+  match row.choice {
+    :no_carriage if row.route is not none => "none without a move: see below"
+    :no_carriage => "none: {why_no_carriage(row.obstacle)}"
     :any_carriage => "any carriage"
     :only(picks) => picks.map(pick => pick_words(pick)).join("; ")
-      + if obstacle is some(:short_platform) { " (short platform)" } else { "" }
+      + if row.obstacle is some(:short_platform) { " (short platform)" } else { "" }
+  }
+}
+
+fn why_no_carriage(obstacle: Obstacle?) -> Str {
+  match obstacle {
+    some(:doors_shut) => "the doors stay shut there"
+    some(:out_of_reach) => "no carriage from here goes there"
+    some(:short_platform) | none => "no open carriage is beside both platforms"
   }
 }
 
