@@ -40,6 +40,31 @@ pub fn with_positions(journey: Journey, train: u32, start: Size) -> Text {
   ])
 }
 
+// The answers for these destinations alone.
+pub fn in_brief(journey: Journey, train: u32, start: Size, ends: [Size]) -> Text {
+  answers = rows_for(journey, start, ends).map(row => lines(answer(row, journey.plan)))
+  paragraphs([lines([heading(journey.plan.stops[start].call, train)])] + answers)
+}
+
+fn answer(row: Row, plan: Plan) -> List<Text> {
+  opening = "For {name_and_time(plan.stops[row.end].call)}"
+  if row.route is some(route) { return ["{opening}:"] + directions(route, plan, row.end) }
+
+  instruction = if row.choice is :no_carriage {
+    "don't board: {why_no_carriage(row.obstacle)}"
+  } else if row.standing.zones.is_empty() {
+    "board {what_to_board(row)}"
+  } else if row.standing.is_shared {
+    // The zone alone could send the passenger into a wrong carriage.
+    "stand in {zone_words(row.standing)}, but a wrong carriage stops there too, "
+      + "so board only {what_to_board(row)}"
+  } else {
+    "stand in {zone_words(row.standing)}"
+  }
+
+  ["{opening}, {instruction}."]
+}
+
 // This is never given the units, and names no carriage, zone or end of the train. With no
 // disagreement, it's because there was no composition to be had.
 pub fn without_positions(plan: Plan, train: u32, start: Size, disagreement: Disagreement?) -> Text {
@@ -211,6 +236,15 @@ fn zone_letters(standing: Standing) -> Text {
   standing.zones
     .map(zone => if standing.is_shared { "{zone.letter}*" } else { zone.letter })
     .join(" ")
+}
+
+fn zone_words(standing: Standing) -> Text {
+  require not standing.zones.is_empty()
+
+  letters: List<Text> = standing.zones.map(zone => zone.letter)
+  last = letters.size - 1
+  if last == 0 { return "zone {letters[0]}" }
+  "zone {letters[..last].join(", ")} or {letters[last]}"
 }
 
 fn what_to_board(row: Row) -> Text {
