@@ -1,4 +1,4 @@
-// which-carriage TRAIN STATION [--at HH:MM]
+// which-carriage TRAIN STATION [--at HH:MM] [--to DESTINATION]
 //
 // PLANS_URL and COMPOSITIONS_URL say where the two services are.
 import cli
@@ -17,9 +17,12 @@ data Options {
   train: u32,     // the train's number
   station: Text,  // where you board, by its code or its name
   at: Time?,      // the time of the call, if the train calls there more than once
+  to: Text?,      // answer only for this stop, by its code or its name
 }
 
-Options is cli.Cli { train as "TRAIN", station as "STATION", at as "--at HH:MM" }
+Options is cli.Cli {
+  train as "TRAIN", station as "STATION", at as "--at HH:MM", to as "--to DESTINATION"
+}
 
 table Exit          | code: u8 {
   with_positions    | 0
@@ -45,33 +48,50 @@ fn run(options: Options) -> Exit {
   }
 
   start = trip.boarding_stop(found.plan(), options.train, options.station, options.at) catch e {
-    exit = complain(:no_such_departure, refusal(e, found.plan(), options))
-    if found is :disagreed(_, _, _) {
-      Log.line(
-        "which-carriage: that may be out of date, because the plan and the composition disagree"
-      )
+    return refuse(found, refusal(e, found.plan(), options))
+  }
+
+  var wanted: List<Size>? = none
+  if options.to is some(destination) {
+    ends = trip.destinations_at(found.plan(), start, destination)
+    if ends.is_empty() {
+      spelling = system.unquoted_line(destination)
+      return refuse(found, "train {options.train} doesn't go on to {spelling}")
     }
 
-    return exit
+    wanted = ends
   }
 
   if found.failure() is some(failure) {
     Log.line("which-carriage: can't get the composition: {failure}")
   }
 
-  io.write_stdout(advice_text(found, options.train, start)) catch e {
+  io.write_stdout(advice_text(found, options.train, start, wanted)) catch e {
     return complain(:output_lost, "{e}")
   }
 
   if found is :agreed(_) { :with_positions } else { :without_positions }
 }
 
-fn advice_text(found: Reading, train: u32, start: Size) -> Text {
+// `wanted` has the stops that `--to` matched. Advice without positions is always given whole.
+fn advice_text(found: Reading, train: u32, start: Size, wanted: List<Size>?) -> Text {
   match found {
+    :agreed(journey) if wanted is some(ends) => report.in_brief(journey, train, start, ends)
     :agreed(journey) => report.with_positions(journey, train, start)
     :disagreed(plan, disagreement, _) => report.without_positions(plan, train, start, disagreement)
     :plan_only(plan, _) => report.without_positions(plan, train, start, none)
   }
+}
+
+fn refuse(found: Reading, message: LogLine) -> Exit {
+  exit = complain(:no_such_departure, message)
+  if found is :disagreed(_, _, _) {
+    Log.line(
+      "which-carriage: that may be out of date, because the plan and the composition disagree"
+    )
+  }
+
+  exit
 }
 
 fn refusal(reason: NoBoarding, plan: Plan, options: Options) -> LogLine {

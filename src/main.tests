@@ -337,6 +337,7 @@ test "whatever is asked, the answer tells of a disagreement just if there is one
 
   stations = calls.map(call => call.station) + ["Gouda", "Breda"]
   question = "1 {stations[each(0..stations.size)]}{each("", " --at 10:00", " --at 11:00")}"
+    + each("", " --to Groningen", " --to Paris")
   with_services(() => {
     Peers.will_reply([planned], [composed])
     run = run_command(question)
@@ -813,5 +814,125 @@ test "a stop that's two steps away has a route, and one that's three away has no
         At C 10:20, step out and board unit 43 carriage 1.
 
       """)
+  })
+}
+
+// ## One destination
+
+fn ask(question: Str, planned: Str = demo_plan) -> CommandResult {
+  Peers.will_reply([:body(planned)], [:body(demo_composition)])
+  run_command(question)
+}
+
+fn at_gouda(answer: Str) -> CommandResult {
+  CommandResult { exit_code: 0, stdout: "Train 545 at Gouda, 10:24, platform 3\n\n{answer}\n" }
+}
+
+fn at_rotterdam(answer: Str) -> CommandResult {
+  heading = "Train 545 at Rotterdam Centraal, 10:05, platform 14"
+  CommandResult { exit_code: 0, stdout: "{heading}\n\n{answer}\n" }
+}
+
+test "I'm told where to stand for the stop that I name" {
+  with_services(() => {
+    expect ask("545 Gouda --to Leeuwarden" + each("", " --at 10:24"))
+      == at_gouda("For Leeuwarden 12:46, stand in zone D or E.")
+    expect ask("545 Gouda --to gn") == at_gouda("For Groningen 12:42, stand in zone B.")
+    expect ask("545 Gouda --to MP") == at_gouda("For Meppel 12:01, stand in zone E.")
+    expect ask("545 Gouda --to Zwolle") == at_gouda("For Zwolle 11:45, stand in zone B, C, D or E.")
+  })
+}
+
+test "on a platform with no zones, I'm told what to board for my stop" {
+  var listing = json.decode<plan.Listing>(demo_plan)
+  listing.calls[2].platform.zones = []
+  planned = json.encode(listing)
+  with_services(() => {
+    expect ask("545 Gouda --to Meppel", planned)
+      == at_gouda("For Meppel 12:01, board unit 4240 carriages 2, 3, 4 (short platform).")
+    expect ask("545 Gouda --to Zwolle", planned)
+      == at_gouda("For Zwolle 11:45, board any carriage.")
+  })
+}
+
+test "a route to my stop is headed with that stop alone" {
+  planned = changed(demo_plan, `"length_cm": 9000`, `"length_cm": 30000`)
+  with_services(() => {
+    expect ask("545 RTD --to Leeuwarden", planned) == at_rotterdam(to_leeuwarden.trim_end())
+  })
+}
+
+test "with no carriage and no route to my stop, I'm told not to board, and why" {
+  with_services(() => {
+    expect ask("545 RTD --to Leeuwarden", demo_standing(56, none))
+      == at_rotterdam("For Leeuwarden 12:46, don't board: no carriage from here goes there.")
+  })
+}
+
+test "a stop that isn't ahead is refused in my own spelling, on the plan alone" {
+  stop = each("Paris", "RTD", "Gouda", "pARIS", "Den Haag Centraal", "Liège", "x".repeat(2000))
+  with_services(() => {
+    Peers.will_reply([:body(demo_plan)], [each(Reply.body(demo_composition), :status(404))])
+    expect run_command("545 Gouda --to '{stop}'") == refused(1, "train 545 doesn't go on to {stop}")
+  })
+}
+
+test "my spelling of a stop can't control the terminal or add a line" {
+  with_services(() => {
+    run = ask("545 Gouda --to 'Pa\u{1b}[2J\nforged'")
+    expect run.exit_code == 1 and run.stderr.lines().size == 1 and not run.stderr.contains("\u{1b}")
+  })
+}
+
+test "where I board is checked before where I'm going" {
+  question = each("9 Gouda", "545 Breda", "545 Groningen", "545 Gouda --at 11:00")
+  with_services(() => {
+    plain = ask(question)
+    expect plain.exit_code == 1 and ask(question + " --to Paris") == plain
+  })
+}
+
+test "--to needs a destination" {
+  with_services(() => { expect ask("545 Gouda --to").exit_code == 2 })
+}
+
+test "each call at the station that I name is answered" {
+  zones: List<platform.Zone> = samples.long_platform().zones[..2]
+  base = Call {
+    ..plain_call("A", "10:00", 10_000),
+    platform: Platform { name: "1", length: 10_000, zones },
+  }
+
+  calls: List<Call> = [
+    base,
+    Call { ..base, station: "B", name: "B", time: "10:10", doors_open: false },
+    Call { ..base, station: "C", name: "C", time: "10:20" },
+    Call { ..base, station: "B", name: "B", time: "10:30", departs: [] },
+  ]
+  with_services(() => {
+    Peers.will_reply(
+      [:body(json.encode(plan.Listing { train: 1, revision: 7, calls }))],
+      [:body(json.encode(samples.listing_of([[unit(41, 4)]])))],
+    )
+    expect run_command("1 A --to B") == CommandResult {
+      exit_code: 0,
+      stdout: """
+        Train 1 at A, 10:00, platform 1
+
+        For B 10:10, don't board: the doors stay shut there.
+
+        For B 10:30, stand in zone A or B.
+
+        """,
+    }
+  })
+}
+
+test "advice without positions is whole, even if I name my stop" {
+  behind = changed(demo_composition, `"revision": 7`, `"revision": 6`)
+  with_services(() => {
+    Peers.will_reply([:body(demo_plan)], [each(Reply.status(404), :body(behind))])
+    run = run_command("545 Gouda --to Groningen")
+    expect lacks_positions(run) and run == run_command("545 Gouda")
   })
 }

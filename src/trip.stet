@@ -104,6 +104,11 @@ pub fn destinations(plan: Plan, start: Size) -> List<Size> {
   later
 }
 
+// The destinations that have this code or name, in the plan's order.
+pub fn destinations_at(plan: Plan, start: Size, station: Str) -> List<Size> {
+  destinations(plan, start).filter(end => is_at(plan.stops[end].call, station))
+}
+
 spec fn is_reached(plan: Plan, start: Int, stop: Int) -> Bool {
   stop == start or plan.leads_to(start, stop)
 }

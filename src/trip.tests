@@ -42,6 +42,16 @@ test "the destinations are on every branch ahead, and not on one that joins" {
   expect destinations(plan, 5) == []
 }
 
+test "a destination is found by its code or its name, but only ahead" {
+  var calls = northbound()
+  calls[6].name = "Le"
+  plan = plan_of(calls)
+  expect destinations_at(plan, 2, each("UT", "ut", "utrecht ")) == [3]
+  expect destinations_at(plan, 2, "LE") == [5, 6]
+  expect destinations_at(plan, 2, each("Gouda", "Rotterdam", "Utr", "")) == []
+  expect destinations_at(plan, 0, "Den Haag") == []
+}
+
 test "only a split between here and there counts" {
   plan = plan_of([
     call("Weert", [1], [part(1, 2), part(2, 1)]),
