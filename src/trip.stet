@@ -78,8 +78,9 @@ fn has_train(call: Call, train: u32) -> Bool {
   call.arrives.any(part => part.train == train) or call.departs.any(part => part.train == train)
 }
 
-fn is_at(call: Call, station: Str) -> Bool {
-  key = unicode.name_key(station)
+fn is_at(call: Call, station: Str) -> Bool { has_key(call, unicode.name_key(station)) }
+
+fn has_key(call: Call, key: Str) -> Bool {
   unicode.name_key(call.station) == key or unicode.name_key(call.name) == key
 }
 
@@ -106,7 +107,8 @@ pub fn destinations(plan: Plan, start: Size) -> List<Size> {
 
 // The destinations that have this code or name, in the plan's order.
 pub fn destinations_at(plan: Plan, start: Size, station: Str) -> List<Size> {
-  destinations(plan, start).filter(end => is_at(plan.stops[end].call, station))
+  key = unicode.name_key(station)
+  destinations(plan, start).filter(end => has_key(plan.stops[end].call, key))
 }
 
 spec fn is_reached(plan: Plan, start: Int, stop: Int) -> Bool {

@@ -46,6 +46,14 @@ Assen                12:25  B        unit 4011
 Groningen            12:42  B        unit 4011
 """, gouda.stdout
 
+brief = run("545", "Gouda", "--to", "Leeuwarden")
+assert brief.returncode == 0, brief
+assert brief.stdout == """\
+Train 545 at Gouda, 10:24, platform 3
+
+For Leeuwarden 12:46, stand in zone D or E.
+""", brief.stdout
+
 rotterdam = run("545", "RTD")
 assert rotterdam.returncode == 0, rotterdam
 assert rotterdam.stdout == """\

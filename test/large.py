@@ -52,7 +52,7 @@ def ask(stops, units, unit_size, station="S0", name_size=0, body_size=0):
     return run_on(calls, listed, station, body_size)
 
 
-def run_on(calls, units, station="S0", body_size=0):
+def run_on(calls, units, station="S0", body_size=0, options=()):
     train = {"train": 1, "units": units}
     for path, content in ("/plans/1", {"calls": calls}), ("/compositions/1", {"starts": [train]}):
         bodies[path] = json.dumps({"train": 1, "revision": 1, **content}).encode().ljust(body_size)
@@ -60,7 +60,8 @@ def run_on(calls, units, station="S0", body_size=0):
     started = time.monotonic()
     settings = {**os.environ, "PLANS_URL": url, "COMPOSITIONS_URL": url}
     run = subprocess.run(
-        [os.environ["PROGRAM"], "1", station], env=settings, capture_output=True, text=True
+        [os.environ["PROGRAM"], "1", station, *options],
+        env=settings, capture_output=True, text=True,
     )
     sizes = [len(body) for body in bodies.values()]
     seconds = time.monotonic() - started
@@ -86,7 +87,7 @@ check_advice(units=500, unit_size=1, board="unit 0; unit 1", name_size=200, body
 
 # The train has 500 carriages of 1 m. The first platform fits just the first `boardable` of them, and
 # the last fits just the last. The 998 between fit them all, and there's time for any step.
-def routes(unit_sizes, boardable=1, stands=600):
+def long_journey(unit_sizes, boardable=1, stands=600):
     calls = [
         {
             "station": f"S{stop}", "name": f"S{stop}", "time": "10:00", "stands_s": stands,
@@ -100,7 +101,11 @@ def routes(unit_sizes, boardable=1, stands=600):
         {"number": number, "carriages": [{"number": n + 1, "length_cm": 100} for n in range(size)]}
         for number, size in unit_sizes.items()
     ]
-    run = run_on(calls, units)
+    return calls, units
+
+
+def routes(unit_sizes, **settings):
+    run = run_on(*long_journey(unit_sizes, **settings))
     assert run.returncode == 0, run.stderr
     return [block.splitlines() for block in run.stdout.split("\n\n")[4:]]
 
@@ -129,6 +134,25 @@ assert routes(singles, stands=330) == to_the_last(
     "At S1 10:00, step out and board unit 200 carriage 1",
     "At S2 10:00, step out and board unit 500 carriage 1",
 )
+
+# Every destination has the name that's asked for, and only the last needs a route.
+calls, units = long_journey({41: 250, 42: 250})
+for call in calls[1:]:
+    call["name"] = "Loop"
+run = run_on(calls, units, options=["--to", "loop"])
+assert run.returncode == 0, run.stderr
+assert run.stdout.split("\n\n")[1:] == 998 * [
+    "For Loop 10:00, board unit 41 carriage 1."
+] + [
+    "For Loop 10:00:\n  Board unit 41 carriage 1.\n"
+    "  At Loop 10:00, step out and board unit 42 carriage 250.\n"
+], run.stdout
+
+# This is nearly the longest argument that Linux allows.
+far_away = "É" * 65_000
+run = run_on(calls, units, options=["--to", far_away])
+assert run.returncode == 1 and run.stdout == "", run.stdout
+assert run.stderr == f"which-carriage: train 1 doesn't go on to {far_away}\n", run.stderr[:200]
 
 # The larger of each pair is near the 16 MiB that the HTTP client accepts.
 for stops in 1001, 72_000:
