@@ -38,6 +38,8 @@ pub fn advise(journey: Journey, start: Size, end: Size) -> Advice {
     result.choice.allows(spot.carriage.id) == result.spots.has(spot)
   }
 
+  claim (result.choice is :no_carriage) == result.spots.is_empty()
+
   // A unit counts as offered just if one of its carriages is.
   claim every spot in journey.spots(start) {
     unit = spot.carriage.id.unit

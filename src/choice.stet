@@ -38,6 +38,7 @@ pub spec fn has_id(spots: [Spot], id: CarriageId) -> Bool {
 }
 
 pub fn summarize(right: [Spot], wrong: [Spot]) -> Choice {
+  claim (result is :no_carriage) == right.is_empty()
   claim every spot in right { result.allows(spot.carriage.id) }
   claim every spot in wrong {
     has_id(right, spot.carriage.id) or not result.allows(spot.carriage.id)

@@ -107,6 +107,14 @@ pub fn destinations(plan: Plan, start: Size) -> List<Size> {
 
 // The destinations that have this code or name, in the plan's order.
 pub fn destinations_at(plan: Plan, start: Size, station: Str) -> List<Size> {
+  claim every end: Size {
+    result.has(end) == (plan.leads_to(start, end) and is_at(plan.stops[end].call, station))
+  }
+
+  claim every at in 0..result.size {
+    every before in 0..at { result[before] < result[at] }
+  }
+
   key = unicode.name_key(station)
   destinations(plan, start).filter(end => has_key(plan.stops[end].call, key))
 }
