@@ -5,7 +5,7 @@ advice for every destination. If no carriage goes straight there, it tells you h
 the train.
 
 ## Running it
-    which-carriage TRAIN STATION [--at HH:MM]
+    which-carriage TRAIN STATION [--at HH:MM] [--to DESTINATION]
 
 STATION is a code or a full name, and `--at` chooses a call if the train leaves there twice.
 `PLANS_URL` and `COMPOSITIONS_URL` say where the services are. To try it on the made-up train in demo/:
@@ -54,11 +54,32 @@ disagreement too if either service gave a newer revision than the plan's at an e
 | Exit code | Meaning |
 |-|-|
 | 0 | Advice with positions |
-| 1 | No such train, or it can't be boarded there |
+| 1 | No such train, it can't be boarded there, or it doesn't go on to DESTINATION |
 | 2 | A wrong argument or setting |
 | 3 | No usable plan |
 | 4 | Advice without positions |
 | 5 | The output couldn't be written |
+
+## Just your stop
+`--to` names your stop by its code or its full name. `tmp/main 545 Gouda --to Leeuwarden` prints this.
+
+    Train 545 at Gouda, 10:24, platform 3
+
+    For Leeuwarden 12:46, stand in zone D or E.
+
+The answer follows that destination's row in the table.
+
+| If the row has | The answer is like |
+|-|-|
+| Zones | `For Zwolle 11:45, stand in zone B, C, D or E.` |
+| Zones with a `*` | `For Meppel 10:00, stand in zone A, but a wrong carriage stops there too, so board only unit 40.` |
+| Carriages, but no zone | `For Zwolle 11:45, board any carriage.` |
+| A route | The route's block, as below, headed with this destination alone |
+| None of those | `For Meppel 12:01, don't board: no carriage from here goes there.` |
+
+All of these exit 0. If several destinations match, each is answered, in the table's order. If none
+does, it exits 1 and says so, as in `train 545 doesn't go on to Paris`. Advice without positions is
+given whole.
 
 ## Routes
 The table only recommends carriages that go straight there. A destination that has none gets a route,
@@ -174,6 +195,10 @@ advice is for the first.
   you from each move to the next step, or to the destination.
 - A route is found just when no carriage goes straight there and some route does, and no route is better.
   That's among routes that never have two walks in a row, since one walk would do for both.
+- A destination has the same carriages, zones and route, whether it's asked for alone or with all the
+  others. No route is lost by skipping the search when every row has a carriage.
+- `--to` picks every destination that matches, and no other, in the table's order. What counts as a match
+  is only tested.
 - The diagram's columns keep the ends of all the pieces that are drawn in order, and different ones apart.
 
 **Where the proofs stop.** They begin once the JSON has been read, and end at those answers, before
@@ -192,9 +217,10 @@ isn't used.
   four trains at a call, and divides one into up to four.
 - That a unit's line warns just when the row that it names offers none of the unit. The printed line is
   compared with the printed row.
-- The words, zones and blocks of the routes, the rows and the units' lines that point to them, and that
-  routes are looked for whenever a row has no carriage. They're compared with those of a passenger who
-  tries every route on the model railway.
+- The words, zones and blocks of the routes, and the rows and the units' lines that point to them.
+  They're compared with those of a passenger who tries every route on the model railway.
+- The answers to `--to`. Each is compared with the printed row or block of the full advice. On the model
+  railway, whoever stands or boards as its sentence says can't get into a wrong carriage.
 - That a run at the limits takes under 10 seconds. The slowest that were tried take about one.
 - The drawing. It's read back too, to check that each carriage is above the zones that it stands in,
   and below its unit's number and an arrow that points the right way.
