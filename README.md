@@ -126,8 +126,9 @@ two kinds of move.
 and take 30 seconds more to get out and in. The train must stand for at least that long.
 
 The route that's given has the fewest steps, then the fewest walks, then the least distance in all, then
-the earliest steps, and then the lowest unit and carriage numbers in the order that it names them. Its
-zones only say where a carriage's middle is, so check the numbers. Advice without positions has no routes.
+the steps that come first in the plan, and then the lowest unit and carriage numbers in the order that it
+names them. Its zones only say where a carriage's middle is, so check the numbers. Advice without
+positions has no routes.
 
 ## What the services send
 demo/ has an example of each answer. Both have the `train` that was asked for and a whole-number
@@ -165,45 +166,59 @@ If a train leaves one station twice in the same minute, `--at` can't choose betw
 advice is for the first.
 
 ## What's proved and what's tested
-**Proved,** for every plan and composition that's accepted:
-- A plan keeps the service's revision and calls. Each arrival comes from the latest departure under its
-  number, and only starts afresh if no earlier call has that number. Each departure that has a number
-  leads to exactly one arrival.
+These rules are **proved,** for every plan and composition that's accepted.
+
+What the services said:
+- A plan keeps the service's revision and calls. Each departure under a train number leads to exactly one
+  arrival, the next under that number. A train only starts at a call if no earlier call has its number.
 - A composition keeps the service's revision and trains, the order of their units and carriages, and
   each carriage's number, length and whether it's closed. No two carriages have the same unit and number.
-- Units are only followed for a plan and a composition of the same revision, whose unit counts match
-  at every split.
-- Unless the reads end in a disagreement, no usable answer among them has a newer revision than the plan
-  that's used.
+- Positions only come from a plan and a composition of the same revision, whose unit counts match at
+  every split.
+- If either service gave a usable answer with a newer revision than the plan that's used, the run counts
+  as a disagreement.
+
+Where the carriages are:
 - A reversal exactly reverses the carriages. A split or a coupling loses, repeats and shuffles none.
 - Each part of a train arrives with the units that it started or departed with, turned round exactly
-  when the plan says so, and its carriages stand end to end behind the front.
-- A carriage is recommended if, and only if, it's in the train both here and at the destination, isn't
-  closed, and is wholly beside the platform at both, at stops where the doors open.
-- Whoever stays in a recommended carriage is carried from here to the destination, stop by stop.
-- The choice of any carriage, whole units or numbered carriages covers every recommended carriage, and
-  no other in the train. A unit of the train counts as offered just if it has a recommended carriage.
-- The zones named are just those that have the middle of a recommended carriage, and that no other
-  carriage reaches into. Only if there are none, they're all that have such a middle, marked as shared.
-- The boarding stop has the train, station and time that were asked for, its doors open, and a part
-  goes on. If the plan has such a stop, it's only refused when there's another at a different time.
-- The destinations are just the stops that the plan leads on to, which include all that a carriage gets
-  to. The split found for each is the last on the way there, and none is found only if there's none.
-- The stop found as a unit's last is the last destination that it calls at with the doors open.
-- A route begins in a carriage that can be boarded here, and ends in one that can be left at the
-  destination. Each move follows the rules above, and starts where the last one ended. The train carries
-  you from each move to the next step, or to the destination.
-- A route is found just when no carriage goes straight there and some route does, and no route is better.
-  That's among routes that never have two walks in a row, since one walk would do for both.
-- A destination has the same carriages, zones and route, whether it's asked for alone or with all the
-  others. No route is lost by skipping the search when every row has a carriage.
-- `--to` picks every destination that matches, and no other, in the table's order. What counts as a match
-  is only tested.
-- The diagram's columns keep the ends of all the pieces that are drawn in order, and different ones apart.
+  when the plan says so. The carriages stand end to end behind the front.
+- The diagram's scale keeps positions along the platform in order, and never puts two different ones in
+  the same column.
 
-**Where the proofs stop.** They begin once the JSON has been read, and end at those answers, before
-they're put into words or drawn. They don't say that a sound plan or composition is accepted, or that
-the program can't panic or run out of memory.
+Which stops you're told about:
+- You board at a call with the train, station and time that you asked for, where the doors open and a
+  part goes on. If there's such a call, you're only refused when there's another at a different time.
+- The destinations are just the calls that the plan leads on to. They include all that a carriage gets to.
+- `--to` picks every destination that matches, and no other, in the table's order. Each has the same
+  carriages, zones and route as in the full advice.
+- A unit "runs as far as" the last destination that it calls at with the doors open.
+- Advice without positions names the last split on the way to each destination, and none only if there's
+  none.
+
+What to board:
+- A carriage is recommended if, and only if, it's in the train both here and at the destination, isn't
+  closed, and is wholly beside the platform at both, with the doors open.
+- If you stay in a recommended carriage, it takes you to the destination.
+- Whether you're offered any carriage, whole units or numbered carriages, that covers every recommended
+  carriage and no other. A unit counts as offered just if it has a recommended carriage.
+- The zones named are those that have the middle of a recommended carriage, and no part of a wrong one.
+  If there are none, every zone that has such a middle is named, with a `*`.
+
+Routes:
+- A route begins in a carriage that you can board here, and ends in one that you can leave at the
+  destination. Each move follows the rules under Routes, and starts where the last one ended. The train
+  takes you from each move to the next step, or to the destination.
+- You get a route just when no carriage goes straight there and some route does. It's the best by the
+  order under Routes, where two walks in a row count as one.
+
+**Where the proofs stop.**
+- They cover working out the advice. Reading the JSON, matching a station's code or name, passing your
+  arguments and the results from one stage to the next, and the words and drawing are only tested.
+- They take the plan's order of calls on trust. "First", "next" and "last" go by that order, and nothing
+  checks it against the times. So a plan whose calls are out of order can give wrong advice, with no
+  warning.
+- They don't say that a sound plan or composition is accepted, or that the program can't panic or run
+  out of memory.
 
 **Checked on every run,** as the answers are read: that each is for the train that was asked for, is
 within the limits and has no unknown field, that each train departs and arrives by turns, that no train,
