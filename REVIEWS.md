@@ -44,3 +44,41 @@ None of these breaks a written rule, but each could hurt a passenger. The worst 
   branches that join again, a step at 10:40 was chosen over an equal one at 10:10. The ticket for routes
   asked for the plan's order, so it's README.md's "the earliest steps" that said too much.
 - An answer of over 16 MiB is refused as `over the call's max_body`, which doesn't give the limit.
+
+## 2027-01-07, a second look, of f2b70b9
+**No bug found.** The questions above are still open.
+
+### What was tried
+It ran the built program against fake services, and looked where the review above didn't.
+- 2,500 generated plans, with 7,779 destinations. The diagram, the lines on units and changes, the
+  reasons in the table and the advice without positions all agreed with a new model. The plans ran past
+  midnight, and renumbered trains and left units behind. A quarter had extreme lengths and positions.
+- HTTPS with a trusted, an untrusted and a misnamed certificate. Chunked answers, gzip in several members,
+  a gzip bomb, and kept connections that close or send a stray answer between reads. Services that fail
+  twice at every read, and signals during a wait.
+- Fields that are hidden or repeated by JSON escapes, other encodings, and revisions above 2^53.
+- 16 MiB of nesting, of digits, of one name or of tiny values. Also 900,000 trains coupled at one call,
+  250,000 parts in one split, and routes over 1,000 calls with up to 26 zones. The slowest run took 3.4 s,
+  of which 2 s were the pauses between reads. None took over 320 MB.
+- A standard output that's closed, read-only or non-blocking.
+
+### For the owner to decide
+None of these breaks a written rule. The worst is first.
+1. **Should advice without positions name the first split too?** A train from A divides at B, for X and
+   C, and again at C, for D and E. With no composition, D's row is `ask which part goes there: the train
+   divides at C`. Whoever waits until C to ask may already have been taken to X. README.md does say that
+   it's the last split, and B is among the changes above the table.
+2. **Should a carriage of an impossible length be refused?** With the demo's carriages in metres (27 for
+   2700), `545 Gouda` exits 0 and offers all of unit 4240 for Meppel, where carriage 1 is off the
+   platform. It's the kind of adapter's slip that unknown fields are refused for.
+3. **Should a plan that lacks the train be "no usable plan"?** With `"calls": []`, it exits 1 with `train
+   545 has no such call. Its calls are ""`. A `PLANS_URL` with a wrong path gets a 404, and so exits 1
+   with `there's no plan for train 545`. Both put a fault of the service down to the passenger's train.
+4. **Should README.md give the rest of the format?** These are refused, each with a clear message, though
+   README.md doesn't rule them out: a zone lettered `a`, a unit with a 12-digit European vehicle number,
+   and a null for `stands_s` or `reverses`. One such zone at Den Haag leaves `545 Gouda` with no advice.
+
+### Noticed
+- The diagram can be wider than 80 columns for an ordinary train. Sixteen carriages of about 17 m, beside
+  16 zones of 27 m, took 83, so the platform's row would wrap.
+- `"calls": null` is refused with advice that's meant for a programmer: `give the field an empty default`.
