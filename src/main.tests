@@ -936,3 +936,63 @@ test "advice without positions is whole, even if I name my stop" {
     expect lacks_positions(run) and run == run_command("545 Gouda")
   })
 }
+
+// ## Times
+
+// The demo's plan, with Amersfoort 11:04 listed before Utrecht 10:49.
+fn demo_out_of_order(revision: Int = 7) -> Text {
+  var listing = json.decode<plan.Listing>(demo_plan)
+  listing.revision = revision
+  listing.calls.swap(3, 4)
+  json.encode(listing)
+}
+
+test "a plan whose calls are out of order isn't used, wherever I board" {
+  with_services(() => {
+    expect ask(each("545 AMF --to Groningen", "545 ZL"), demo_out_of_order()) == refused(
+      3,
+      "can't get the plan: train 545 leaves Amersfoort Centraal at 11:04 and reaches "
+        + "Utrecht Centraal at 10:49, which isn't within the next 12 hours",
+    )
+
+    // The demo lists Den Haag 10:03 after Rotterdam 10:05, but those are different trains' calls.
+    expect ask("545 ZL").exit_code == 0
+  })
+}
+
+test "a departure must arrive 0 to 12 hours later, counting forward through midnight" {
+  cases: List<(plan.Time, plan.Time, u8)> = [
+    ("23:50", "00:10", 0),
+    ("10:00", "10:00", 0),
+    ("10:00", "22:00", 0),
+    ("10:00", "22:01", 3),
+    ("10:00", "09:59", 3),
+  ]
+  with_services(() => {
+    for (departure, arrival, exit_code) in cases {
+      calls: List<Call> = [
+        plain_call("A", departure, 5000),
+        Call { ..plain_call("B", arrival, 5000), departs: [] },
+      ]
+      Peers.will_reply(
+        [:body(json.encode(plan.Listing { train: 1, revision: 7, calls }))],
+        [:body(json.encode(samples.listing_of([[unit(41, 2)]])))],
+      )
+      run = run_command("1 A")
+      expect run.exit_code == exit_code and run.stdout.is_empty() == (exit_code == 3)
+    }
+  })
+}
+
+test "a plan that's out of order at a reread leaves the last one, without positions" {
+  ahead = changed(demo_composition, `"revision": 7`, `"revision": 8`)
+  with_services(() => {
+    Peers.will_reply([:body(demo_plan), :body(demo_out_of_order(8))], [:body(ahead)])
+    run = run_command("545 Gouda")
+    expect lacks_positions(run) and run.stderr.contains("can't reread the plan: train 545 leaves")
+    expect run.stdout.contains("""
+      Utrecht Centraal     10:49  the train doesn't divide on the way
+      Amersfoort Centraal  11:04  the train doesn't divide on the way
+      """)
+  })
+}
