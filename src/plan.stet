@@ -14,6 +14,16 @@ fn is_time(text: Str) -> Bool {
     and minute < 60
 }
 
+const minutes_a_day = 24 * 60
+
+type Minute = Int where 0 <= it < minutes_a_day
+
+fn minute_of_day(time: Time) -> Minute {
+  (hours, minutes) = (time[..2].parse_digits(10), time[3..].parse_digits(10))
+  (some(hour), some(minute)) = (hours, minutes) else panic("a Time is HH:MM")
+  hour * 60 + minute
+}
+
 // An opposite part comes in facing the other way from the train that it becomes part of.
 pub data Arrival { train: u32, is_opposite: Bool = false }
 Arrival is Json { is_opposite as "opposite" }
@@ -70,6 +80,24 @@ pub type Plan { pub readonly revision: Int, pub readonly stops: List<Stop> }
       part.train is none or has_arrived(at, departure, @stops)
     }
   }
+
+  // Each departure arrives within the next 12 hours.
+  claim every stop in @stops {
+    every link in stop.sources {
+      if link is some(source) {
+        source.stop < @stops.size
+          and is_within_12_hours(
+            minute_of_day(@stops[source.stop].call.time),
+            minute_of_day(stop.call.time),
+          )
+      }
+    }
+  }
+
+// The arrival is on the same day as the departure, or on the next.
+spec fn is_within_12_hours(departure: Int, arrival: Int) -> Bool {
+  departure <= arrival <= departure + 12 * 60 or arrival + 24 * 60 <= departure + 12 * 60
+}
 
 // Each arrival comes from the latest departure under its number, which hasn't arrived anywhere
 // else. It only starts here if no earlier call has that number.

@@ -81,6 +81,50 @@ test "a number that's used again is linked to its latest departure" {
     == [[none], [from(0, 0)], [from(1, 0)], [from(2, 0)]]
 }
 
+fn clock(minute: Int) -> Time {
+  "{(minute / 60 % 24).zero_pad(2)}:{(minute % 60).zero_pad(2)}"
+}
+
+test "every time of day is read as its minute" {
+  for minute in 0..24 * 60 { expect minute_of_day(clock(minute)) == minute }
+}
+
+type Wait = Int where 0 <= it <= 12 * 60
+
+// The four legs up to Zwolle and the two beyond it, as the stops that they leave and reach.
+const legs = [(0, 2), (1, 2), (2, 3), (3, 4), (4, 5), (4, 6)]
+
+test "a plan is refused just if one of its trains takes over 12 hours to its next call" (
+  at_gouda: Minute,
+  waits: [Wait; 6],
+  excess: Wait,
+) {
+  slow: Int? = each(none, 0, 1, 2, 3, 4, 5)
+  var minutes = List.filled(7, minutes_a_day + at_gouda)
+  for leg, (from, to) in legs {
+    wait = if leg == slow { 12 * 60 + 1 + excess % 719 } else { waits[leg] }
+    if to == 2 { minutes[from] = minutes[to] - wait } else { minutes[to] = minutes[from] + wait }
+  }
+
+  var calls = northbound()
+  for at, minute in minutes { calls[at].time = clock(minute) }
+  if slow is some(leg) {
+    (from, to) = (calls[legs[leg].0], calls[legs[leg].1])
+    trains = [1, 2, 1, 1, 3, 1]
+    expect complaint_about(calls) is some(why)
+      and why.starts_with(
+        "train {trains[leg]} leaves {from.name} at {from.time} and reaches {to.name} at {to.time},"
+      )
+  } else {
+    expect plan_of(calls) succeeds
+  }
+}
+
+fn complaint_about(calls: [Call]) -> Text? {
+  _ = plan_of(calls) catch flaw { return "{flaw}" }
+  none
+}
+
 fn read_call(members: Str) -> Call? {
   place = `"station": "ZL", "name": "Zwolle", "time": "11:40", "front_cm": -5, "facing": "end"`
   platform = `"platform": {"name": "5a", "length_cm": 100}`
