@@ -27,6 +27,7 @@
 14. A route has one step at a call at most.
 15. With `--to`, I'm never given a zone, carriage or route that the full advice doesn't give for that
     stop.
+16. I'm never given advice from a plan in which a departure doesn't arrive within the next 12 hours.
 
 ## Other rules
 - The two JSON formats are the program's own, so a real feed needs an adapter.

@@ -156,6 +156,9 @@ and `closed` if passengers can't use it. Both lists go from front to rear.
 
 ## Limits
 - A plan has 1,000 calls at most.
+- Each departure arrives 0 to 12 hours later, both included. Times have no date, so that's counted
+  forward through midnight: 23:50 to 00:10 is 20 minutes, and 10:00 to 09:59 is nearly a day. Otherwise
+  standard error names the train and both calls. Different trains' calls may be listed out of time order.
 - A composition has 500 carriages at most, counted over all of its trains, closed ones included.
 - A station's code, a station's name and a platform's name each have 200 bytes of UTF-8 at most.
 
@@ -171,6 +174,8 @@ These rules are **proved,** for every plan and composition that's accepted.
 What the services said:
 - A plan keeps the service's revision and calls. Each departure under a train number leads to exactly one
   arrival, the next under that number. A train only starts at a call if no earlier call has its number.
+- Each departure arrives within the next 12 hours. Reading HH:MM as a minute of the day is only tested,
+  for every minute.
 - A composition keeps the service's revision and trains, the order of their units and carriages, and
   each carriage's number, length and whether it's closed. No two carriages have the same unit and number.
 - Positions only come from a plan and a composition of the same revision, whose unit counts match at
@@ -214,9 +219,9 @@ Routes:
 **Where the proofs stop.**
 - They cover working out the advice. Reading the JSON, matching a station's code or name, passing your
   arguments and the results from one stage to the next, and the words and drawing are only tested.
-- They take the plan's order of calls on trust. "First", "next" and "last" go by that order, and nothing
-  checks it against the times. So a plan whose calls are out of order can give wrong advice, with no
-  warning.
+- "First", "next" and "last" go by the plan's order of calls, and only the 12-hour limit checks that
+  against the times. So calls that are out of order aren't noticed if they're in the same minute, or if
+  each still comes within 12 hours of the one before.
 - They don't say that a sound plan or composition is accepted, or that the program can't panic or run
   out of memory.
 

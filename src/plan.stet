@@ -1,5 +1,7 @@
 // The stopping plan of a train, and of every train that it's coupled to or split into.
 import json { Json }
+import printf
+import system
 import ./platform { Facing, Name, Platform }
 
 pub type Time = Text where is_time(it), "must be a time such as 09:45"
@@ -15,6 +17,7 @@ fn is_time(text: Str) -> Bool {
 }
 
 const minutes_a_day = 24 * 60
+const max_minutes_between_calls = 12 * 60
 
 type Minute = Int where 0 <= it < minutes_a_day
 
@@ -83,16 +86,14 @@ pub type Plan { pub readonly revision: Int, pub readonly stops: List<Stop> }
 
   // Each departure arrives within the next 12 hours.
   claim every stop in @stops {
-    every link in stop.sources {
-      if link is some(source) {
-        source.stop < @stops.size
-          and is_within_12_hours(
-            minute_of_day(@stops[source.stop].call.time),
-            minute_of_day(stop.call.time),
-          )
-      }
-    }
+    every link in stop.sources { is_in_time(link, stop.call, @stops) }
   }
+
+spec fn is_in_time(link: Source?, call: Call, stops: [Stop]) -> Bool {
+  source = link else return true
+  source.stop < stops.size
+    and is_within_12_hours(minute_of_day(stops[source.stop].call.time), minute_of_day(call.time))
+}
 
 // The arrival is on the same day as the departure, or on the next.
 spec fn is_within_12_hours(departure: Int, arrival: Int) -> Bool {
@@ -165,7 +166,11 @@ pub spec fn Plan.leads_to(self, start: Int, end: Int) -> Bool {
 }
 
 // Each case holds the train's number.
-pub type Flaw = arrives_from_nowhere(u32) | departs_twice(u32) | never_arrives(u32)
+pub type Flaw =
+  | arrives_from_nowhere(u32)
+  | departs_twice(u32)
+  | never_arrives(u32)
+  | out_of_time(u32, from: Call, to: Call)
 
 Flaw is Shown {
   fn text(self) -> LogLine {
@@ -173,8 +178,16 @@ Flaw is Shown {
       :arrives_from_nowhere(train) => "train {train} arrives again without having departed"
       :departs_twice(train) => "train {train} departs again without having arrived"
       :never_arrives(train) => "train {train} departs and never arrives"
+      :out_of_time(train, from, to) => {
+        (left, reached) = (place_and_time(from), place_and_time(to))
+        "train {train} leaves {left} and reaches {reached}, which isn't within the next 12 hours"
+      }
     }
   }
+}
+
+fn place_and_time(call: Call) -> LogLine {
+  system.unquoted_line(printf.replace_control_chars("{call.name} at {call.time}"))
 }
 
 // Joins each departure to the one arrival that it leads to, so that no unit can be in two places.
@@ -199,7 +212,29 @@ pub fn link(take listing: Listing) -> Plan {
   }
 
   if under_way.keys().first() is some(train) { fail Flaw.never_arrives(train) }
+  check_times(stops)
   Plan { revision: listing.revision, stops }
+}
+
+// Times have no date, so they're counted forward through midnight. A call that's listed too early
+// then seems to be reached nearly a day later.
+fn check_times(stops: [Stop]) {
+  claim if succeeds {
+    every stop in stops {
+      every link in stop.sources { is_in_time(link, stop.call, stops) }
+    }
+  }
+
+  for stop in stops {
+    for part, link in stop.sources {
+      source = link else continue
+      (from, to) = (stops[source.stop].call, stop.call)
+      minutes = (minute_of_day(to.time) - minute_of_day(from.time)).floor_mod(minutes_a_day)
+      if minutes > max_minutes_between_calls {
+        fail Flaw.out_of_time(to.arrives[part].train, from: from, to: to)
+      }
+    }
+  }
 }
 
 // A train that has been seen is under way from its last call, if it departed from there.

@@ -120,6 +120,13 @@ test "a plan is refused just if one of its trains takes over 12 hours to its nex
   }
 }
 
+test "the calls of a leg that's out of time are named whole, and can't control the terminal" {
+  (name, shown) = ("\u{1b}\n".repeat(100), "\u{fffd}".repeat(200))
+  calls: List<Call> = [call(name, [1], [whole(1)]), Call { ..call(name, [1], []), time: "09:59" }]
+  expect complaint_about(calls) is some(why)
+    and why.contains("leaves {shown} at 10:00 and reaches {shown} at 09:59, ")
+}
+
 fn complaint_about(calls: [Call]) -> Text? {
   _ = plan_of(calls) catch flaw { return "{flaw}" }
   none

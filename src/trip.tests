@@ -27,7 +27,7 @@ test "a train that leaves a station twice needs a time" {
     call("Gouda", [1], [whole(1)]),
     call("Alphen", [1], [whole(1)]),
     Call { ..call("Gouda", [1], [whole(1)]), time: "10:40" },
-    call("Woerden", [1], []),
+    Call { ..call("Woerden", [1], []), time: "10:50" },
   ])
   expect boarding_stop(plan, 1, "Gouda", none) fails NoBoarding.several(times: ["10:00", "10:40"])
   expect boarding_stop(plan, 1, "Gouda", "10:00") == 0
