@@ -869,11 +869,30 @@ test "with no carriage and no route to my stop, I'm told not to board, and why" 
   })
 }
 
+fn no_stop(after: Str, spelling: Str, stops: Str) -> CommandResult {
+  refused(
+    1,
+    "no stop of train 545 after {after} is called \"{spelling}\". "
+      + "Its stops from there are \"{stops}\"",
+  )
+}
+
+const after_gouda = "Utrecht Centraal (UT) 10:49, Amersfoort Centraal (AMF) 11:04, "
+  + "Zwolle (ZL) 11:45, Meppel (MP) 12:01, Leeuwarden (LW) 12:46, Assen (ASN) 12:25, "
+  + "Groningen (GN) 12:42"
+
+test "if no stop has the name that I give, I'm shown the stops from where I board" {
+  with_services(() => {
+    expect ask("545 gd --to Utrecht") == no_stop("Gouda", "Utrecht", after_gouda)
+    expect ask("545 ASN --to Zwolle") == no_stop("Assen", "Zwolle", "Groningen (GN) 12:42")
+  })
+}
+
 test "a stop that isn't ahead is refused in my own spelling, on the plan alone" {
   stop = each("Paris", "RTD", "Gouda", "pARIS", "Den Haag Centraal", "Liège", "x".repeat(2000))
   with_services(() => {
     Peers.will_reply([:body(demo_plan)], [each(Reply.body(demo_composition), :status(404))])
-    expect run_command("545 Gouda --to '{stop}'") == refused(1, "train 545 doesn't go on to {stop}")
+    expect run_command("545 Gouda --to '{stop}'") == no_stop("Gouda", stop, after_gouda)
   })
 }
 
