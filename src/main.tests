@@ -5,6 +5,7 @@ import server/scenarios {
   set_peer, set_peer_behavior,
 }
 import ./composition { ListedTrain, ListedUnit }
+import ./model
 import ./plan { Call }
 import ./platform { Platform }
 import ./samples { northbound, part, unit, whole }
@@ -893,6 +894,40 @@ test "a stop that isn't ahead is refused in my own spelling, on the plan alone" 
   with_services(() => {
     Peers.will_reply([:body(demo_plan)], [each(Reply.body(demo_composition), :status(404))])
     expect run_command("545 Gouda --to '{stop}'") == no_stop("Gouda", stop, after_gouda)
+  })
+}
+
+test "on any journey, part of a stop's name gets me every row of the table, in order" (
+  script: model.Script,
+  has_composition: Bool,
+) {
+  railway = model.Railway(script)
+  planned = json.encode(plan.Listing { train: 1, revision: 7, calls: railway.calls })
+  composed = json.encode(samples.listing_of(railway.starts))
+  with_services(() => {
+    Peers.will_reply(
+      [:body(planned)],
+      [if has_composition { :body(composed) } else { :status(404) }],
+    )
+    for start in railway.boarding_stops().filter(at => railway.visits[at].arrived.has(1)) {
+      rows = railway.ahead_of(start).map(there => "{there.name} (ST) {there.time}")
+      expect run_command("1 'station {start}' --to Station") == refused(
+        1,
+        "no stop of train 1 after Station {start} is called \"Station\". "
+          + "Its stops from there are \"{rows.join(", ")}\"",
+      )
+    }
+  })
+}
+
+test "a name in the list of stops can't control the terminal or add a line" {
+  planned = demo_plan.replace("Gouda", `Go\u001b[2J\nforged`).replace("Assen", `As\u001b\nforged`)
+  with_services(() => {
+    expect ask("545 GD --to Paris", planned) == no_stop(
+      "Go\u{fffd}[2J\u{fffd}forged",
+      "Paris",
+      after_gouda.replace("Assen", "As\u{fffd}\u{fffd}forged"),
+    )
   })
 }
 

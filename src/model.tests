@@ -86,8 +86,8 @@ pub data Visit {
 
 pub type Railway {
   running: List<Running> = [],
-  starts: List<List<ListedUnit>> = [],
-  calls: List<Call> = [],
+  pub starts: List<List<ListedUnit>> = [],
+  pub calls: List<Call> = [],
   pub visits: List<Visit> = [],
 }
 
