@@ -54,7 +54,7 @@ disagreement too if either service gave a newer revision than the plan's at an e
 | Exit code | Meaning |
 |-|-|
 | 0 | Advice with positions |
-| 1 | No such train, it can't be boarded there, or it doesn't go on to DESTINATION |
+| 1 | No such train, it can't be boarded there, or none of its stops from there is called DESTINATION |
 | 2 | A wrong argument or setting |
 | 3 | No usable plan |
 | 4 | Advice without positions |
@@ -77,9 +77,10 @@ The answer follows that destination's row in the table.
 | A route | The route's block, as below, headed with this destination alone |
 | None of those | `For Meppel 12:01, don't board: no carriage from here goes there.` |
 
-All of these exit 0. If several destinations match, each is answered, in the table's order. If none
-does, it exits 1 and says so, as in `train 545 doesn't go on to Paris`. Advice without positions is
-given whole.
+All of these exit 0. If several destinations match, each is answered, in the table's order. Advice
+without positions is given whole. If none matches, it exits 1 and lists every destination of the table:
+
+    which-carriage: no stop of train 545 after Assen is called "Zwolle". Its stops from there are "Groningen (GN) 12:42"
 
 ## Routes
 The table only recommends carriages that go straight there. A destination that has none gets a route,
@@ -241,6 +242,7 @@ isn't used.
   They're compared with those of a passenger who tries every route on the model railway.
 - The answers to `--to`. Each is compared with the printed row or block of the full advice. On the model
   railway, whoever stands or boards as its sentence says can't get into a wrong carriage.
+- That a refused `--to` lists every destination, on generated journeys and at the limits.
 - That a run at the limits takes under 10 seconds. The slowest that were tried take about one.
 - The drawing. It's read back too, to check that each carriage is above the zones that it stands in,
   and below its unit's number and an arrow that points the right way.

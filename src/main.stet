@@ -6,7 +6,7 @@ import client
 import io
 import printf
 import system
-import ./plan { Plan, Time }
+import ./plan { Call, Plan, Time }
 import ./reading { Reading }
 import ./report
 import ./services
@@ -55,8 +55,7 @@ fn run(options: Options) -> Exit {
   if options.to is some(destination) {
     ends = trip.destinations_at(found.plan(), start, destination)
     if ends.is_empty() {
-      spelling = system.unquoted_line(destination)
-      return refuse(found, "train {options.train} doesn't go on to {spelling}")
+      return refuse(found, no_such_stop(found.plan(), options.train, start, destination))
     }
 
     wanted = ends
@@ -97,10 +96,8 @@ fn refuse(found: Reading, message: LogLine) -> Exit {
 fn refusal(reason: NoBoarding, plan: Plan, options: Options) -> LogLine {
   (train, station) = (options.train, options.station)
   match reason {
-    :no_call => {
-      calls = trip.calls_of(plan, train).map(call => "{call.name} ({call.station}) {call.time}")
-      "train {train} has no such call. Its calls are {whole_list(calls)}"
-    }
+    :no_call =>
+      "train {train} has no such call. Its calls are {call_list(trip.calls_of(plan, train))}"
     :ends_here => "train {train} ends at {station}"
     :doors_shut => "train {train} doesn't open its doors at {station}"
     :several(times) =>
@@ -108,11 +105,24 @@ fn refusal(reason: NoBoarding, plan: Plan, options: Options) -> LogLine {
   }
 }
 
-// Text that goes straight into a LogLine is cut at 1,000 bytes.
-fn whole_list(items: [Text]) -> LogLine {
-  listed = printf.replace_control_chars(items.join(", "))
-  "\"{system.unquoted_line(listed)}\""
+// The train may well go there under another name, so this only says that the name isn't found.
+fn no_such_stop(plan: Plan, train: u32, start: Size, spelling: Str) -> LogLine {
+  here = system.unquoted_line(printf.replace_control_chars(plan.stops[start].call.name))
+  name = in_quotes(spelling)
+  stops = call_list(trip.destinations(plan, start).map(end => plan.stops[end].call))
+  "no stop of train {train} after {here} is called {name}. Its stops from there are {stops}"
 }
+
+fn call_list(calls: [Call]) -> LogLine {
+  whole_list(calls.map(call => "{call.name} ({call.station}) {call.time}"))
+}
+
+fn whole_list(items: [Text]) -> LogLine {
+  in_quotes(printf.replace_control_chars(items.join(", ")))
+}
+
+// Text that goes straight into a LogLine is cut at 1,000 bytes.
+fn in_quotes(text: Str) -> LogLine { system.unquoted_line("\"{text}\"") }
 
 fn complain(exit: Exit, message: LogLine) -> Exit {
   Log.line("which-carriage: {message}")

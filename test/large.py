@@ -148,11 +148,17 @@ assert run.stdout.split("\n\n")[1:] == 998 * [
     "  At Loop 10:00, step out and board unit 42 carriage 250.\n"
 ], run.stdout
 
-# This is nearly the longest argument that Linux allows.
+# This is nearly the longest argument that Linux allows, and the list of stops is the longest too.
 far_away = "É" * 65_000
-run = run_on(calls, units, options=["--to", far_away])
+for stop, call in enumerate(calls):
+    call["station"] = call["name"] = name(stop, 200)
+run = run_on(calls, units, name(0, 200), options=["--to", far_away])
 assert run.returncode == 1 and run.stdout == "", run.stdout
-assert run.stderr == f"which-carriage: train 1 doesn't go on to {far_away}\n", run.stderr[:200]
+ahead = ", ".join(f"{name(stop, 200)} ({name(stop, 200)}) 10:00" for stop in range(1, 1000))
+assert run.stderr == (
+    f'which-carriage: no stop of train 1 after {name(0, 200)} is called "{far_away}". '
+    f'Its stops from there are "{ahead}"\n'
+), run.stderr[:200]
 
 # The larger of each pair is near the 16 MiB that the HTTP client accepts.
 for stops in 1001, 72_000:
