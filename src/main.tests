@@ -1050,3 +1050,52 @@ test "a plan that's out of order at a reread leaves the last one, without positi
       """)
   })
 }
+
+// ## A train that divides twice
+
+fn dividing_twice() -> List<Call> {
+  [
+    samples.call("A", [1], [whole(1)]),
+    Call { ..samples.call("B", [1], [part(1, 2), part(2, 1)]), time: "10:10" },
+    Call { ..samples.call("X", [2], []), time: "10:20" },
+    Call { ..samples.call("C", [1], [part(1, 1), part(3, 1)]), time: "10:30" },
+    Call { ..samples.call("D", [1], []), time: "10:40" },
+    Call { ..samples.call("E", [3], []), time: "10:50" },
+  ]
+}
+
+fn table_without_positions(question: Str, calls: [Call]) -> Text {
+  planned = json.encode(plan.Listing { train: 1, revision: 7, calls })
+  Peers.will_reply([:body(planned)], [:status(404)])
+  run = run_command(question)
+  expect run.exit_code == 4
+  run.stdout.cut_text("Advice\n").1 else panic("there's no table")
+}
+
+test "without positions, I'm told the first split on my way as well as the last" {
+  beyond_b = """
+    X   10:20  ask which part goes there: the train divides at B
+    C   10:30  ask which part goes there: the train divides at B
+    D   10:40  ask which part goes there: the train divides at B and again at C
+    E   10:50  ask which part goes there: the train divides at B and again at C
+
+    """
+  with_services(() => {
+    expect table_without_positions("1 A", dividing_twice())
+      == "B   10:10  the train doesn't divide on the way\n" + beyond_b
+    expect table_without_positions("1 B", dividing_twice()) == beyond_b
+    expect table_without_positions("1 C", dividing_twice()) == """
+      D   10:40  ask which part goes there: the train divides at C
+      E   10:50  ask which part goes there: the train divides at C
+
+      """
+  })
+}
+
+test "two splits at one station are both named" {
+  var calls = dividing_twice()
+  calls[3] = Call { ..calls[3], station: "B", name: "B" }
+  with_services(() => {
+    expect table_without_positions("1 A", calls).ends_with("divides at B and again at B\n")
+  })
+}
