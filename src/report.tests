@@ -515,3 +515,22 @@ test "without positions, every stop is told with the last split before it, and n
     })
   }
 }
+
+test "whoever waits to ask until the first call that a row names is still in the right train" (
+  script: Script,
+) {
+  railway = Railway(script)
+  plan = railway.followed().plan
+  for start in railway.boarding_stops() {
+    (here, ahead) = (railway.visits[start], railway.ahead_of(start))
+    found = read_paragraphs(without_positions(plan, 1, start, none))
+    for at, row in read_table(found[found.size - 1]) {
+      if not ahead[at].doors_open { continue }
+
+      // With no call named, they never ask, and stay in until the destination.
+      named = row[2].cut_text("divides at ").1?.cut_text(" and again at ")
+      asked_at = railway.visits.first_where(visit => visit.name == (named?.0 else row[0]))
+      expect asked_at is some(visit) and here.cars.all(car => visit.find(car) is not none)
+    }
+  }
+}
