@@ -28,6 +28,8 @@
 15. With `--to`, I'm never given a zone, carriage or route that the full advice doesn't give for that
     stop.
 16. I'm never given advice from a plan in which a departure doesn't arrive within the next 12 hours.
+17. If the train divides on the way to a stop whose doors open, its row without positions names the first
+    call where it does.
 
 ## Other rules
 - The two JSON formats are the program's own, so a real feed needs an adapter.
@@ -42,6 +44,8 @@
   are named only if there are no others, and then with a `*`.
 - A route never has me wait on a platform for another train. A step is between two carriages of the
   train as it stands at that call, once it's coupled and before it's split.
+- A split where I board is on my way, and one at my destination isn't. Where branches join again, the
+  splits on both count, and the last is the one that the plan lists last.
 - Routes share a block if their lines read the same. A last walk names its destination, so such a route
   only shares with a call of the same name and time.
 - A destination is a call and not a station, so a station that's called at twice has two rows.

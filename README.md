@@ -51,6 +51,9 @@ If the services disagree, both are read again after a second, up to three reads 
 do, or there's no usable composition, the advice has no positions, and says why. It counts as a
 disagreement too if either service gave a newer revision than the plan's at an earlier read.
 
+Without positions, a row says where the train divides on the way. If that's at several calls, it names the
+first and the last, as in `ask which part goes there: the train divides at B and again at C`.
+
 | Exit code | Meaning |
 |-|-|
 | 0 | Advice with positions |
@@ -198,8 +201,8 @@ Which stops you're told about:
 - `--to` picks every destination that matches, and no other, in the table's order. Each has the same
   carriages, zones and route as in the full advice.
 - A unit "runs as far as" the last destination that it calls at with the doors open.
-- Advice without positions names the last split on the way to each destination, and none only if there's
-  none.
+- For advice without positions, the first and the last split on the way to each destination are found,
+  and none only if there's none.
 
 What to board:
 - A carriage is recommended if, and only if, it's in the train both here and at the destination, isn't
@@ -242,6 +245,8 @@ isn't used.
   They're compared with those of a passenger who tries every route on the model railway.
 - The answers to `--to`. Each is compared with the printed row or block of the full advice. On the model
   railway, whoever stands or boards as its sentence says can't get into a wrong carriage.
+- That a row without positions names its first and last split. On the model railway, whoever waits until the
+  first to ask is still in the right train.
 - That a refused `--to` lists every destination, on generated journeys and at the limits.
 - That a run at the limits takes under 10 seconds. The slowest that were tried take about one.
 - The drawing. It's read back too, to check that each carriage is above the zones that it stands in,

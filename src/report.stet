@@ -9,7 +9,7 @@ import ./journey { Disagreement, Journey }
 import ./plan { Call, Plan }
 import ./row { Row, rows_for }
 import ./train { order }
-import ./trip
+import ./trip { Splits }
 
 pub fn with_positions(journey: Journey, train: u32, start: Size) -> Text {
   plan = journey.plan
@@ -69,15 +69,15 @@ fn answer(row: Row, plan: Plan) -> List<Text> {
 // disagreement, it's because there was no composition to be had.
 pub fn without_positions(plan: Plan, train: u32, start: Size, disagreement: Disagreement?) -> Text {
   ends = trip.destinations(plan, start)
-  splits = trip.last_splits(plan, start)
+  splits = trip.splits_ahead(plan, start)
 
   var rows: List<List<Text>> = [["To", "Time", "Advice"]]
   for end in ends {
     call = plan.stops[end].call
     hint = if not call.doors_open {
       "the doors stay shut there"
-    } else if splits.get(end) is some(split) {
-      "ask which part goes there: the train divides at {plan.stops[split].call.name}"
+    } else if splits.get(end) is some(found) {
+      "ask which part goes there: the train divides {where_it_divides(plan, found)}"
     } else {
       "the train doesn't divide on the way"
     }
@@ -91,6 +91,11 @@ pub fn without_positions(plan: Plan, train: u32, start: Size, disagreement: Disa
     lines(changes(plan, start, ends)),
     unicode.format_table(rows, []),
   ])
+}
+
+fn where_it_divides(plan: Plan, splits: Splits) -> Text {
+  (first, last) = (plan.stops[splits.first].call.name, plan.stops[splits.last].call.name)
+  if splits.first == splits.last { "at {first}" } else { "at {first} and again at {last}" }
 }
 
 fn apology(disagreement: Disagreement?) -> List<Text> {

@@ -486,7 +486,7 @@ test "what's said above the table is what happens" (script: Script) {
   }
 }
 
-test "without positions, every stop is told with the last split before it, and nothing more" (
+test "without positions, every stop is told with its first and last split, and nothing more" (
   script: Script,
 ) {
   railway = Railway(script)
@@ -502,13 +502,16 @@ test "without positions, every stop is told with the last split before it, and n
     expect read_table(found[found.size - 1]) == ahead.map(there => {
       on_the_way =
         there.behind.keys().filter(at => at == start or railway.visits[at].behind.has(start))
+      splits = on_the_way.filter(at => railway.visits[at].parts_sent > 1).sorted()
       row: List<Text> = [
         there.name,
         there.time,
-        match on_the_way.filter(at => railway.visits[at].parts_sent > 1).max() {
+        match splits {
           _ if not there.doors_open => "the doors stay shut there"
-          some(split) => "ask which part goes there: the train divides at Station {split}"
-          none => "the train doesn't divide on the way"
+          [] => "the train doesn't divide on the way"
+          [only] => "ask which part goes there: the train divides at Station {only}"
+          [first, .., last] => "ask which part goes there: the train divides at Station {first} "
+            + "and again at Station {last}"
         },
       ]
       row

@@ -123,11 +123,14 @@ spec fn is_reached(plan: Plan, start: Int, stop: Int) -> Bool {
   stop == start or plan.leads_to(start, stop)
 }
 
-// For each destination that the train divides on its way to, the last stop where it does.
-pub fn last_splits(plan: Plan, start: Size) -> Map<Size, Size> {
-  claim every end: Size { is_last_split(result.get(end), plan, start, end) }
+// The first and the last stop where the train divides on some way. They may be the same.
+pub data Splits { first: Size, last: Size }
 
-  var splits = Map<Size, Size>(), reached = Set.of([start])
+// This has the destinations that the train divides on its way to.
+pub fn splits_ahead(plan: Plan, start: Size) -> Map<Size, Splits> {
+  claim every end: Size { are_outer_splits(result.get(end), plan, start, end) }
+
+  var splits = Map<Size, Splits>(), reached = Set.of([start])
   ends = destinations(plan, start)
   for done, end in ends {
     invariant every stop: Size {
@@ -136,13 +139,13 @@ pub fn last_splits(plan: Plan, start: Size) -> Map<Size, Size> {
 
     invariant every stop: Size {
       if reached.has(stop) {
-        is_last_split(splits.get(stop), plan, start, stop)
+        are_outer_splits(splits.get(stop), plan, start, stop)
       } else {
         not splits.has(stop)
       }
     }
 
-    if last_split(plan, start, end, reached, splits) is some(split) { splits[end] = split }
+    if splits_before(plan, start, end, reached, splits) is some(found) { splits[end] = found }
     reached.add(end)
   }
 
@@ -157,20 +160,20 @@ pub fn last_splits(plan: Plan, start: Size) -> Map<Size, Size> {
   splits
 }
 
-fn last_split(
+fn splits_before(
   plan: Plan,
   start: Size,
   end: Size,
   reached: Set<Size>,
-  splits: Map<Size, Size>,
-) -> Size? {
+  splits: Map<Size, Splits>,
+) -> Splits? {
   proved require end < plan.stops.size
   proved require every stop in 0..end { reached.has(stop) == is_reached(plan, start, stop) }
   proved require every stop in 0..end {
-    if reached.has(stop) { is_last_split(splits.get(stop), plan, start, stop) }
+    if reached.has(stop) { are_outer_splits(splits.get(stop), plan, start, stop) }
   }
 
-  claim is_last_split(result, plan, start, end)
+  claim are_outer_splits(result, plan, start, end)
 
   prove every split in 0..plan.stops.size {
     is_split_between(plan, start, split, end) == comes_by_a_source(plan, start, split, end)
@@ -180,7 +183,11 @@ fn last_split(
 
   sources = plan.stops[end].sources.filter_map(link => link?.stop).filter(at => reached.has(at))
   before = sources.filter_map(at => {
-    if plan.stops[at].call.departs.size > 1 { at } else { splits.get(at) }
+    if plan.stops[at].call.departs.size > 1 {
+      Splits { first: splits.get(at)?.first else at, last: at }
+    } else {
+      splits.get(at)
+    }
   })
 
   prove every at in sources { at < end and is_reached(plan, start, at) }
@@ -188,15 +195,39 @@ fn last_split(
     any link in plan.stops[end].sources { link is some(source) and source.stop == at }
   }
 
-  prove every split in before { split < end and comes_by_a_source(plan, start, split, end) }
+  prove every each in before { comes_by_a_source(plan, start, each.first, end) }
+  prove every each in before { comes_by_a_source(plan, start, each.last, end) }
+  prove every at in sources {
+    every split in 0..plan.stops.size {
+      if is_split_between(plan, start, split, at)
+          or (split == at and plan.stops[at].call.departs.size > 1) {
+        any each in before { each.first <= split <= each.last }
+      }
+    }
+  }
 
-  before.max()
+  prove every split in 0..plan.stops.size {
+    if comes_by_a_source(plan, start, split, end) {
+      any each in before { each.first <= split <= each.last }
+    }
+  }
+
+  first = try before.map(each => each.first).min()
+  last = try before.map(each => each.last).max()
+  prove every each in before { first <= each.first and each.last <= last }
+  Splits { first, last }
 }
 
-spec fn is_last_split(last: Size?, plan: Plan, start: Int, end: Int) -> Bool {
-  (last is some(found) and is_split_between(plan, start, found, end) or last is none)
+// Both are splits on the way, and every other is between them.
+spec fn are_outer_splits(splits: Splits?, plan: Plan, start: Int, end: Int) -> Bool {
+  (splits is none
+      or splits is some(found)
+        and is_split_between(plan, start, found.first, end)
+        and is_split_between(plan, start, found.last, end))
     and every split in 0..plan.stops.size {
-      if is_split_between(plan, start, split, end) { last is some(found) and split <= found }
+      if is_split_between(plan, start, split, end) {
+        splits is some(found) and found.first <= split <= found.last
+      }
     }
 }
 

@@ -52,6 +52,11 @@ test "a destination is found by its code or its name, but only ahead" {
   expect destinations_at(plan, 0, "Den Haag") == []
 }
 
+// Each destination, with its first and last split.
+fn splits_from(plan: Plan, start: Size) -> List<(Int, Int, Int)> {
+  splits_ahead(plan, start).map((end, splits) => (Int(end), Int(splits.first), Int(splits.last)))
+}
+
 test "only a split between here and there counts" {
   plan = plan_of([
     call("Weert", [1], [part(1, 2), part(2, 1)]),
@@ -62,11 +67,11 @@ test "only a split between here and there counts" {
     call("Maastricht", [1], []),
     call("Heerlen", [3], []),
   ])
-  expect last_splits(plan, 0).values() == [0, 0, 0, 0, 4, 4]
-  expect last_splits(plan, 1).keys() == [5, 6]
+  expect splits_from(plan, 0) == [(1, 0, 0), (2, 0, 0), (3, 0, 0), (4, 0, 0), (5, 0, 4), (6, 0, 4)]
+  expect splits_from(plan, 1) == [(5, 4, 4), (6, 4, 4)]
 }
 
-test "where branches have joined again, the split that counts is the latest on either" {
+test "where branches have joined again, the last split is the latest on either" {
   plan = plan_of([
     call("Weert", [1], [part(1, 2), part(2, 1)]),
     call("Roermond", [1], [part(1, 1), part(3, 1)]),
@@ -74,7 +79,7 @@ test "where branches have joined again, the split that counts is the latest on e
     call("Maastricht", [1], []),
     call("Venlo", [3], []),
   ])
-  expect last_splits(plan, 0) == Map.of_pairs([(1, 0), (2, 1), (3, 1), (4, 1)])
+  expect splits_from(plan, 0) == [(1, 0, 0), (2, 0, 1), (3, 0, 1), (4, 0, 1)]
 }
 
 test "of two calls at one station in the same minute, the first is boarded" {
