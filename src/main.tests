@@ -839,8 +839,15 @@ test "I'm told where to stand for the stop that I name" {
     expect ask("545 Gouda --to Leeuwarden" + each("", " --at 10:24"))
       == at_gouda("For Leeuwarden 12:46, stand in zone D or E.")
     expect ask("545 Gouda --to gn") == at_gouda("For Groningen 12:42, stand in zone B.")
-    expect ask("545 Gouda --to MP") == at_gouda("For Meppel 12:01, stand in zone E.")
     expect ask("545 Gouda --to Zwolle") == at_gouda("For Zwolle 11:45, stand in zone B, C, D or E.")
+  })
+}
+
+test "if my stop's platform is short, I'm told which carriages to keep to" {
+  with_services(() => {
+    expect ask("545 Gouda --to " + each("Meppel", "MP")) == at_gouda(
+      "For Meppel 12:01, stand in zone E, and keep to unit 4240 carriages 2, 3, 4 (short platform)."
+    )
   })
 }
 
