@@ -420,6 +420,25 @@ test "whoever does just what the brief answer says can't get into a wrong carria
   }
 }
 
+test "the brief answer warns of a short platform just when the table's row does" (script: Script) {
+  railway = Railway(if each(false, true) { script.made_awkward() } else { script })
+  followed = railway.followed()
+  for start in railway.boarding_stops() {
+    rows = read_table(read_paragraphs(with_positions(followed, 1, start))[3])
+    for at, end in trip.destinations(followed.plan, start) {
+      told = in_brief(followed, 1, start, [end])
+      expect told.contains("(short platform)") == rows[at][3].contains("(short platform)")
+
+      // The warning comes with just the carriages that can be left there.
+      if told.strip_suffix(" (short platform).\n") is some(sentence) {
+        here = railway.visits[start]
+        words = sentence[sentence.find_bytes("unit ") else panic("no unit is named")..]
+        expect understood(words, here) == here.right_for(railway.visits[end])
+      }
+    }
+  }
+}
+
 test "a unit's line warns just if the row that it names offers none of it" (script: Script) {
   railway = Railway(script)
   followed = railway.followed()
