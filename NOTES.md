@@ -30,6 +30,7 @@
 16. I'm never given advice from a plan in which a departure doesn't arrive within the next 12 hours.
 17. If the train divides on the way to a stop whose doors open, its row without positions names the first
     call where it does.
+18. Whenever the table's row warns of a short platform, so does the answer to `--to`.
 
 ## Other rules
 - The two JSON formats are the program's own, so a real feed needs an adapter.

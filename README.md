@@ -75,6 +75,7 @@ The answer follows that destination's row in the table.
 | If the row has | The answer is like |
 |-|-|
 | Zones | `For Zwolle 11:45, stand in zone B, C, D or E.` |
+| Zones, and `(short platform)` | `For Meppel 12:01, stand in zone E, and keep to unit 4240 carriages 2, 3, 4 (short platform).` |
 | Zones with a `*` | `For Meppel 10:00, stand in zone A, but a wrong carriage stops there too, so board only unit 40.` |
 | Carriages, but no zone | `For Zwolle 11:45, board any carriage.` |
 | A route | The route's block, as below, headed with this destination alone |
@@ -244,7 +245,8 @@ isn't used.
 - The words, zones and blocks of the routes, and the rows and the units' lines that point to them.
   They're compared with those of a passenger who tries every route on the model railway.
 - The answers to `--to`. Each is compared with the printed row or block of the full advice. On the model
-  railway, whoever stands or boards as its sentence says can't get into a wrong carriage.
+  railway, whoever stands or boards as its sentence says can't get into a wrong carriage. It warns of a
+  short platform just when the row does.
 - That a row without positions names its first and last split. On the model railway, whoever waits until the
   first to ask is still in the right train.
 - That a refused `--to` lists every destination, on generated journeys and at the limits.

@@ -58,6 +58,9 @@ fn answer(row: Row, plan: Plan) -> List<Text> {
     // The zone alone could send the passenger into a wrong carriage.
     "stand in {zone_words(row.standing)}, but a wrong carriage stops there too, "
       + "so board only {what_to_board(row)}"
+  } else if warns_of_short_platform(row) {
+    // The zone is safe to board from, but a seat further along the unit may not be.
+    "stand in {zone_words(row.standing)}, and keep to {what_to_board(row)}"
   } else {
     "stand in {zone_words(row.standing)}"
   }
@@ -258,8 +261,12 @@ fn what_to_board(row: Row) -> Text {
     :no_carriage => "none: {why_no_carriage(row.obstacle)}"
     :any_carriage => "any carriage"
     :only(picks) => picks.map(pick => pick_words(pick)).join("; ")
-      + if row.obstacle is some(:short_platform) { " (short platform)" } else { "" }
+      + if warns_of_short_platform(row) { " (short platform)" } else { "" }
   }
+}
+
+fn warns_of_short_platform(row: Row) -> Bool {
+  row.choice is :only(_) and row.obstacle is some(:short_platform)
 }
 
 fn why_no_carriage(obstacle: Obstacle?) -> Str {

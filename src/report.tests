@@ -374,7 +374,11 @@ fn true_answer(row: [Text], printed: [Text]) -> Text {
   letters = zones.replace("*", "")
   (others, last) = letters.cut_last(' ')
   named = if last is some(letter) { "{others.replace(" ", ", ")} or {letter}" } else { letters }
-  if not zones.contains("*") { return "For {place}, stand in zone {named}." }
+  if not zones.contains("*") {
+    keep_to = if words.ends_with("(short platform)") { ", and keep to {words}" } else { "" }
+    return "For {place}, stand in zone {named}{keep_to}."
+  }
+
   "For {place}, stand in zone {named}, but a wrong carriage stops there too, so board only {words}."
 }
 
@@ -406,7 +410,8 @@ test "whoever does just what the brief answer says can't get into a wrong carria
         understood(words, here)
       } else if told.cut_text(", board ").1 is some(words) {
         understood(words, here)
-      } else if told.cut_text(", stand in zone ").1 is some(letters) {
+      } else if told.cut_text(", stand in zone ").1 is some(rest) {
+        letters = rest.cut_text(", and keep to ").0
         zones = here.zones.filter(zone => letters.contains(zone.letter))
         here.cars.filter(car => zones.any(zone => car.from < zone.to and zone.from < car.to))
       } else {
