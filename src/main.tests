@@ -28,10 +28,10 @@ Railway is Peers {
   fn respond(edit self, request: PeerRequest) -> FakeResponse {
     expect request.header("cache-control") == "no-cache"
     match request.route {
-      ["GET", "plans", "1" | "545"] if request.peer == "planner" => {
+      ["GET", "plans", "1" | "99" | "545"] if request.peer == "planner" => {
         next_reply(edit @plans, plan_json)
       }
-      ["GET", "compositions", "1" | "545"] if request.peer == "depot" => {
+      ["GET", "compositions", "1" | "99" | "545"] if request.peer == "depot" => {
         next_reply(edit @compositions, composition_json)
       }
       else => FakeResponse { status: 404 }
@@ -440,6 +440,27 @@ fn lacks_composition(run: CommandResult, reason: Str) -> Bool {
       "No positions are given, because the train's composition isn't available."
     )
     and run.stderr.contains(reason)
+}
+
+test "a plan without my train isn't used" {
+  empty = `{"train": 545, "revision": 7, "calls": []}`
+  (planned, composed) = (changed(demo_plan, "545", "99"), changed(demo_composition, "545", "99"))
+  with_services(() => {
+    expect lacks_plan(run_demo(empty), "has no call for train 545")
+
+    Peers.will_reply([:body(planned)], [:body(composed)])
+    expect lacks_plan(run_command("99 Gouda"), "has no call for train 99")
+  })
+}
+
+test "a plan without my train at a reread leaves the last one, without positions" {
+  empty = `{"train": 545, "revision": 8, "calls": []}`
+  ahead = changed(demo_composition, `"revision": 7`, `"revision": 8`)
+  with_services(() => {
+    Peers.will_reply([:body(demo_plan), :body(empty)], [:body(ahead)])
+    run = run_command("545 Gouda")
+    expect lacks_positions(run) and run.stderr.contains("has no call for train 545")
+  })
 }
 
 test "a plan with a misspelt field isn't used" {
