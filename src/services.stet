@@ -39,6 +39,8 @@ fn client_for(url: Url) -> web.Client {
 }
 
 pub fn Services.plan(self, train: u32) -> Plan {
+  claim if succeeds { result.has_call_for(train) }
+
   listing = fetch<plan.Listing>(@planner, "/plans/{train}", fields.check_plan)
   if listing.train != train {
     fail Failure.unusable("the answer is for train {listing.train}")

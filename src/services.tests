@@ -17,6 +17,23 @@ fn complaint(service: Service, body: Str) -> Text? {
   none
 }
 
+type TrainNumber = u32 where it <= 5
+
+test "a plan is refused just if none of its parts has the number that's asked for" (
+  first: TrainNumber,
+) {
+  // One train joins another, which later divides. They're numbered from `first`, and round to 0.
+  numbers = List.filled_by(3, at => (first + u32(at)) % 6)
+  calls: List<plan.Call> = [
+    call("Gouda", numbers[..2], [whole(numbers[0])]),
+    call("Zwolle", [numbers[0]], [part(numbers[0], 1), part(numbers[2], 1)]),
+    call("Assen", [numbers[0]], []),
+    call("Meppel", [numbers[2]], []),
+  ]
+  found = complaint(:planner, json.encode(plan.Listing { train: 1, revision: 7, calls }))
+  expect_refused_if(not numbers.has(1), found, "has no call for train 1")
+}
+
 // ## Fields
 
 // Every object in these has every field that README.md lists for it, so there's none to add.
