@@ -144,6 +144,7 @@ standard error names the field. Capitals count. So an adapter must drop whatever
 
 `GET $PLANS_URL/plans/TRAIN` has the `calls` of that train and of all that join or leave it, with each
 train's calls in order. At a call, the parts are coupled, the doors open, and then the parts are split.
+A plan is unusable if no part arrives or departs under the number that was asked for.
 
 | A call's field | Meaning |
 |-|-|
@@ -181,6 +182,7 @@ What the services said:
   arrival, the next under that number. A train only starts at a call if no earlier call has its number.
 - Each departure arrives within the next 12 hours. Reading HH:MM as a minute of the day is only tested,
   for every minute.
+- A plan that's taken from the planner has a call for the train that was asked for.
 - A composition keeps the service's revision and trains, the order of their units and carriages, and
   each carriage's number, length and whether it's closed. No two carriages have the same unit and number.
 - Positions only come from a plan and a composition of the same revision, whose unit counts match at

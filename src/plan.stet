@@ -155,7 +155,9 @@ pub spec fn has_no_repeat(call: Call) -> Bool {
 }
 
 pub spec fn Plan.has_call_for(self, train: u32) -> Bool {
-  any stop in @stops { arrives_at(train, stop.call) or departs_from(train, stop.call) }
+  any stop in @stops {
+    arrives_at(train, stop.call) or departs_from(train, stop.call)
+  }
 }
 
 // There's a chain of departures and arrivals from one stop to the other.

@@ -7,6 +7,7 @@ import web
 import ./composition { Composition }
 import ./fields
 import ./plan { Plan }
+import ./trip
 
 pub type Services { planner: web.Client, compositions: web.Client }
 
@@ -46,7 +47,12 @@ pub fn Services.plan(self, train: u32) -> Plan {
     fail Failure.unusable("the answer is for train {listing.train}")
   }
 
-  plan.link(listing) catch flaw { fail Failure.unusable("{flaw}") }
+  linked = plan.link(listing) catch flaw { fail Failure.unusable("{flaw}") }
+  if trip.calls_of(linked, train).is_empty() {
+    fail Failure.unusable("the answer has no call for train {train}")
+  }
+
+  linked
 }
 
 pub fn Services.composition(self, train: u32) -> Composition {
