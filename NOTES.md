@@ -1,10 +1,7 @@
 # Notes
 
 ## Open questions about the spec
-- What should `--to` say if the row's zones have a `*`? A plain `stand in zone A.` could put me in a
-  wrong carriage, against rule 5. So for just those rows the sentence goes on, with a warning and the
-  row's words: `For Meppel 10:00, stand in zone A, but a wrong carriage stops there too, so board only
-  unit 40 carriage 2.` Is that the wording you want?
+None.
 
 ## Rules that must always hold
 1. The table never sends me to a carriage that doesn't reach my destination.
@@ -53,6 +50,8 @@
 - Where trains join or divide, any of their numbers finds the call. Elsewhere, only the number that the
   plan gives there does.
 - STATION matches codes and names alike. If it's one call's code and another's name, `--at` chooses.
+- If the row's zones have a `*`, `--to` goes on with `, but a wrong carriage stops there too, so board
+  only` and the row's words, since the zone alone would break rule 5.
 - `--at` only chooses where I board. `--to` answers for every destination that it matches, by code or by
   name, and those answers never share a block.
 - Each call to a service is tried up to three times, for 5 s each.

@@ -82,3 +82,8 @@ None of these breaks a written rule. The worst is first.
 - The diagram can be wider than 80 columns for an ordinary train. Sixteen carriages of about 17 m, beside
   16 zones of 27 m, took 83, so the platform's row would wrap.
 - `"calls": null` is refused with advice that's meant for a programmer: `give the field an empty default`.
+
+## 2027-01-07, the owner's answers
+All of the questions above are settled. The ticket "Five answers that mislead me" changed the program for
+questions 1, 2 and 3 of the first review, and for question 1 and the empty plan of question 3 of the
+second. On the rest, the program stays as it is.
