@@ -197,15 +197,8 @@ fn splits_before(
 
   prove every each in before { comes_by_a_source(plan, start, each.first, end) }
   prove every each in before { comes_by_a_source(plan, start, each.last, end) }
-  prove every at in sources {
-    every split in 0..plan.stops.size {
-      if is_split_between(plan, start, split, at)
-          or (split == at and plan.stops[at].call.departs.size > 1) {
-        any each in before { each.first <= split <= each.last }
-      }
-    }
-  }
 
+  // Any split on the way came by one of the sources, and so lies between that source's two.
   prove every split in 0..plan.stops.size {
     if comes_by_a_source(plan, start, split, end) {
       any each in before { each.first <= split <= each.last }
@@ -214,7 +207,6 @@ fn splits_before(
 
   first = try before.map(each => each.first).min()
   last = try before.map(each => each.last).max()
-  prove every each in before { first <= each.first and each.last <= last }
   Splits { first, last }
 }
 
