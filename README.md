@@ -51,8 +51,8 @@ If the services disagree, both are read again after a second, up to three reads 
 do, or there's no usable composition, the advice has no positions, and says why. It counts as a
 disagreement too if either service gave a newer revision than the plan's at an earlier read.
 
-Without positions, a row says where the train divides on the way. If that's at several calls, it names the
-first and the last, as in `ask which part goes there: the train divides at B and again at C`.
+Without positions, a row says where the train divides on the way. If that's at several calls, it names
+the first and the last, as in `ask which part goes there: the train divides at B and again at C`.
 
 | Exit code | Meaning |
 |-|-|
@@ -233,10 +233,10 @@ Routes:
   out of memory.
 
 **Checked on every run,** as the answers are read: that each is for the train that was asked for, is
-within the limits and has no unknown field, that each train departs and arrives by turns, that no train,
-unit or carriage is listed twice, that zones are in order and on their platform, that no train or unit
-is empty, that every length is above zero, and that a split gives each part's size. An answer that fails
-isn't used.
+within the limits and has no unknown field, that the plan has a call for that train, that each train
+departs and arrives by turns and within 12 hours, that no train, unit or carriage is listed twice, that
+zones are in order and on their platform, that no train or unit is empty, that every length is above
+zero, and that a split gives each part's size. An answer that fails isn't used.
 
 **Only tested:**
 - The printed text, including the reason for having no carriage and "(short platform)". On generated
@@ -249,8 +249,8 @@ isn't used.
 - The answers to `--to`. Each is compared with the printed row or block of the full advice. On the model
   railway, whoever stands or boards as its sentence says can't get into a wrong carriage. It warns of a
   short platform just when the row does.
-- That a row without positions names its first and last split. On the model railway, whoever waits until the
-  first to ask is still in the right train.
+- That a row without positions names its first and last split. On the model railway, whoever waits until
+  the first to ask is still in the right train.
 - That a refused `--to` lists every destination, on generated journeys and at the limits.
 - That a run at the limits takes under 10 seconds. The slowest that were tried take about one.
 - The drawing. It's read back too, to check that each carriage is above the zones that it stands in,
