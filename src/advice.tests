@@ -1,14 +1,12 @@
 import ./composition { ListedUnit }
-import ./samples { call, composition_of, northbound, part, plan_of, unit, whole }
+import ./samples { call, journey_of, northbound, one_hop, part, unit }
 
 fn told(calls: [Call], trains: [List<ListedUnit>], start: Size, end: Size) -> Text {
-  advice = advise(journey.follow(plan_of(calls), composition_of(trains)), start, end)
+  advice = advise(journey_of(calls, trains), start, end)
   carriages = advice.spots.map(spot => "{spot.carriage.id.unit}.{spot.carriage.id.number}")
   letters = advice.standing.zones.map(zone => zone.letter).join("")
   "{carriages.join(" ")} in {letters}{if advice.standing.is_shared { ", shared" } else { "" }}"
 }
-
-fn one_hop() -> List<Call> { [call("Zwolle", [1], [whole(1)]), call("Meppel", [1], [])] }
 
 test "after a reversal, it's the rear that becomes the front part of a split" {
   trains: List<List<ListedUnit>> = [[unit(40, 2)], [unit(50, 4)]]

@@ -1,11 +1,11 @@
 import ./composition { ListedCarriage, ListedUnit }
 import ./model { Railway, Script }
 import ./platform { Facing, Platform, Zone }
-import ./samples { call, composition_of, northbound, part, plan_of, unit, whole }
+import ./samples { call, journey_of, northbound, part, unit, whole }
 import ./train
 
 fn drawn(calls: [Call], trains: [List<ListedUnit>], stop: Size) -> Text {
-  draw(journey.follow(plan_of(calls), composition_of(trains)), stop)
+  draw(journey_of(calls, trains), stop)
 }
 
 test "a train that reverses here points the way it will leave" {

@@ -1,10 +1,11 @@
+import ./composition { ListedUnit }
 import ./plan { Arrival, Departure }
-import ./samples { call, composition_of, northbound, part, plan_of, unit, whole }
+import ./samples { call, composition_of, journey_of, northbound, part, plan_of, unit, whole }
 
-fn two_trains() -> Composition { composition_of([[unit(40, 2)], [unit(50, 3)]]) }
+fn two_trains() -> List<List<ListedUnit>> { [[unit(40, 2)], [unit(50, 3)]] }
 
-fn orders(calls: [Call], listed: Composition) -> List<Text> {
-  journey = follow(plan_of(calls), listed)
+fn orders(calls: [Call], trains: [List<ListedUnit>]) -> List<Text> {
+  journey = journey_of(calls, trains)
   List.filled_by(calls.size, stop => {
     journey.spots(stop).map(spot => "{spot.carriage.id.unit}.{spot.carriage.id.number}").join(" ")
   })
@@ -37,8 +38,7 @@ test "one part of a split can reverse, and another be left behind" {
     call("Maastricht", [1], []),
     call("Heerlen", [2], []),
   ]
-  listed = composition_of([[unit(40, 2), unit(50, 2), unit(60, 2)]])
-  expect orders(calls, listed)[1..] == ["40.1 40.2", "60.2 60.1"]
+  expect orders(calls, [[unit(40, 2), unit(50, 2), unit(60, 2)]])[1..] == ["40.1 40.2", "60.2 60.1"]
 }
 
 test "parts that divide can be coupled again in another order" {
@@ -47,25 +47,18 @@ test "parts that divide can be coupled again in another order" {
     call("Roermond", [2, 1], [whole(1)]),
     call("Sittard", [1], []),
   ]
-  expect orders(calls, composition_of([[unit(40, 1), unit(50, 2)]]))[2] == "50.1 50.2 40.1"
+  expect orders(calls, [[unit(40, 1), unit(50, 2)]])[2] == "50.1 50.2 40.1"
 }
 
 test "there's no journey unless the revisions are equal" {
-  revision = each(6, 8)
-  expect orders(
-    northbound(),
-    composition_of([[unit(40, 2)], [unit(50, 3)]], revision),
-  ) fails Disagreement.revisions(plan: 7, composition: _)
+  listed = composition_of(two_trains(), revision: each(6, 8))
+  expect follow(plan_of(northbound()), listed) fails Disagreement.revisions(plan: 7, composition: _)
 }
 
 test "there's no journey unless the units fit the plan" {
-  expect orders(northbound(), composition_of([[unit(40, 2)]])) fails Disagreement.no_units(train: 2)
-  expect orders(
-    northbound(),
-    composition_of([[unit(40, 2)], [unit(50, 3)], [unit(60, 1)]]),
-  ) fails Disagreement.unplanned(train: 3)
-  expect orders(
-    northbound(),
-    composition_of([[unit(40, 2)], [unit(50, 3), unit(60, 1)]]),
-  ) fails Disagreement.wrong_count(station: "Zwolle")
+  calls = northbound()
+  (first, second, extra) = (unit(40, 2), unit(50, 3), unit(60, 1))
+  expect orders(calls, [[first]]) fails Disagreement.no_units(train: 2)
+  expect orders(calls, [[first], [second], [extra]]) fails Disagreement.unplanned(train: 3)
+  expect orders(calls, [[first], [second, extra]]) fails Disagreement.wrong_count(station: "Zwolle")
 }

@@ -251,9 +251,7 @@ pub fn Railway.new(script: Script) -> Railway {
 }
 
 // What the program makes of the plan and the composition that describe this railway.
-pub fn Railway.followed(self) -> Journey {
-  journey.follow(samples.plan_of(@calls), samples.composition_of(@starts))
-}
+pub fn Railway.followed(self) -> Journey { samples.journey_of(@calls, @starts) }
 
 pub fn Railway.boarding_stops(self) -> List<Size> {
   List

@@ -2,10 +2,10 @@ import ./composition { ListedUnit }
 import ./model { Parked, Railway, Script, Visit }
 import ./passenger { Action, needed_actions }
 import ./platform { Platform }
-import ./samples { call, composition_of, northbound, part, plan_of, unit, whole }
+import ./samples { call, journey_of, northbound, one_hop, part, plan_of, unit, whole }
 
 fn reported(calls: [Call], trains: [List<ListedUnit>], start: Size) -> Text {
-  with_positions(journey.follow(plan_of(calls), composition_of(trains)), 1, start)
+  with_positions(journey_of(calls, trains), 1, start)
 }
 
 test "there's a diagram, and advice for every destination" {
@@ -69,8 +69,8 @@ test "a unit that's left behind, a closed carriage and a shared zone are pointed
 test "a train with a closed carriage is never told as any carriage" {
   var rear = unit(50, 3)
   rear.carriages[1].is_closed = true
-  calls = [call("Zwolle", [1], [whole(1)]), call("Meppel", [1], [])]
-  expect reported(calls, [[unit(40, 2), rear]], 0).contains("  unit 40; unit 50 carriages 1, 3\n")
+  expect reported(one_hop(), [[unit(40, 2), rear]], 0)
+    .contains("  unit 40; unit 50 carriages 1, 3\n")
 }
 
 test "a unit runs as far as the last stop where the doors open" {
@@ -82,7 +82,7 @@ test "a unit runs as far as the last stop where the doors open" {
 }
 
 test "a unit is warned of if the carriages that open here aren't those that open there" {
-  var calls: List<Call> = [call("Zwolle", [1], [whole(1)]), call("Meppel", [1], [])]
+  var calls = one_hop()
   calls[0].front = -1
   calls[1].platform = Platform { name: "2", length: 2500 }
   var only = unit(40, 3)
@@ -93,7 +93,7 @@ test "a unit is warned of if the carriages that open here aren't those that open
 }
 
 test "only the unit that a route begins in is told as needing a move" {
-  var calls: List<Call> = [call("Zwolle", [1], [whole(1)]), call("Meppel", [1], [])]
+  var calls = one_hop()
   calls[0].platform = Platform { name: "2", length: 5000 }
   calls[1].front = -5000
   expect reported(calls, [[unit(40, 1), unit(50, 2), unit(60, 1)]], 0).contains("""
@@ -153,7 +153,7 @@ test "a name in a route can't control the terminal or add a line" {
 }
 
 fn briefly(calls: [Call], trains: [List<ListedUnit>], start: Size, ends: [Size]) -> Text {
-  in_brief(journey.follow(plan_of(calls), composition_of(trains)), 1, start, ends)
+  in_brief(journey_of(calls, trains), 1, start, ends)
 }
 
 test "in brief, each destination that's asked for has a sentence" {

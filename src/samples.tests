@@ -1,5 +1,6 @@
 // Journeys for the tests to share.
 import ./composition { Composition, ListedCarriage, ListedTrain, ListedUnit }
+import ./journey { Journey }
 import ./plan { Arrival, Call, Departure, Listing, Plan }
 import ./platform { Platform, Zone }
 
@@ -32,6 +33,8 @@ pub fn part(train: u32?, units: plan.UnitCount) -> Departure { Departure { train
 
 pub fn plan_of(calls: [Call]) -> Plan { plan.link(Listing { train: 1, revision: 7, calls }) }
 
+pub fn one_hop() -> List<Call> { [call("Zwolle", [1], [whole(1)]), call("Meppel", [1], [])] }
+
 // Train 2 joins the rear of train 1 at Gouda. They reverse at Utrecht and divide at Zwolle, where
 // the front goes on as train 3.
 pub fn northbound() -> List<Call> {
@@ -60,4 +63,8 @@ pub fn listing_of(trains: [List<ListedUnit>], revision: Int = 7) -> composition.
 
 pub fn composition_of(trains: [List<ListedUnit>], revision: Int = 7) -> Composition {
   composition.gather(listing_of(trains, revision))
+}
+
+pub fn journey_of(calls: [Call], trains: [List<ListedUnit>]) -> Journey {
+  journey.follow(plan_of(calls), composition_of(trains))
 }

@@ -1,11 +1,11 @@
 import ./composition { ListedUnit }
 import ./plan { Call }
 import ./platform { Platform }
-import ./samples { call, composition_of, part, plan_of, unit, whole }
+import ./samples { call, journey_of, part, unit, whole }
 
 // The best route from the first call to the last.
 fn found(calls: [Call], trains: [List<ListedUnit>]) -> Text {
-  halts = halts_of(journey.follow(plan_of(calls), composition_of(trains)))
+  halts = halts_of(journey_of(calls, trains))
   routes = best_routes(halts, 0)
   best = routes.get(calls.size - 1) else return "none"
   best.moves
