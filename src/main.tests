@@ -4,35 +4,35 @@ import server/scenarios {
   Behavior, CommandResult, FakeResponse, PeerRequest, Peers, checkpoint, peer_address, run_command,
   set_peer, set_peer_behavior,
 }
-import ./composition { ListedTrain, ListedUnit }
+import ./composition { ListedUnit }
 import ./model
 import ./plan { Call }
 import ./platform { Platform }
-import ./samples { northbound, part, unit, whole }
+import ./samples { composition_json, northbound, part, plan_json, unit, whole }
 import ./train
 
 with scenarios
 
 // ## The fake services
 
-// What a service answers to one read.
+// What a service answers to one read. A revision is that of the northbound train.
 type Reply = revision(Int) | status(Int) | body(Text)
 
 // Each service gives its replies in turn, and then keeps giving the last.
-shared type Railway {
+shared type FakeServices {
   plans: List<Reply> = [:revision(7)],
   compositions: List<Reply> = [:revision(7)],
 }
 
-Railway is Peers {
+FakeServices is Peers {
   fn respond(edit self, request: PeerRequest) -> FakeResponse {
     expect request.header("cache-control") == "no-cache"
     match request.route {
       ["GET", "plans", "1" | "99" | "545"] if request.peer == "planner" => {
-        next_reply(edit @plans, plan_json)
+        next_reply(edit @plans, northbound_plan)
       }
       ["GET", "compositions", "1" | "99" | "545"] if request.peer == "depot" => {
-        next_reply(edit @compositions, composition_json)
+        next_reply(edit @compositions, northbound_composition)
       }
       else => FakeResponse { status: 404 }
     }
@@ -48,24 +48,18 @@ fn next_reply(edit replies: List<Reply>, body_at: fn(Int) -> Text) -> FakeRespon
   }
 }
 
-fn Railway.will_reply(edit self, plans: [Reply], compositions: [Reply]) {
+fn FakeServices.will_reply(edit self, plans: [Reply], compositions: [Reply]) {
   @plans = plans
   @compositions = compositions
 }
 
-with Peers = Railway {}
+with Peers = FakeServices {}
 
-fn plan_json(revision: Int) -> Text {
-  json.encode(plan.Listing { train: 1, revision, calls: northbound() })
-}
+fn northbound_plan(revision: Int) -> Text { plan_json(northbound(), revision) }
 
 // Each revision has other units, so the advice shows which one it came from.
-fn composition_json(revision: Int) -> Text {
-  starts: List<ListedTrain> = [
-    ListedTrain { train: 1, units: [unit(u32(400 + revision), 2)] },
-    ListedTrain { train: 2, units: [unit(u32(500 + revision), 4)] },
-  ]
-  json.encode(composition.Listing { train: 1, revision, starts })
+fn northbound_composition(revision: Int) -> Text {
+  composition_json([[unit(u32(400 + revision), 2)], [unit(u32(500 + revision), 4)]], revision)
 }
 
 fn with_services(scene: fn()) {
@@ -83,10 +77,14 @@ fn has_positions(run: CommandResult, revision: Int) -> Bool {
 }
 
 fn lacks_positions(run: CommandResult) -> Bool {
+  // A unit might be named by its number alone. Each of the northbound train's and the demo's, such
+  // as 407, 507, 4011 and 4240, has one of these in it, and none of their times or trains does.
+  unit_digits: List<Str> = ["40", "50"]
+  headings: List<Str> = ["Zone", "Carriage", "Unit"]
   run.exit_code == 4
     and run.stdout.contains("No positions are given")
     and run.stdout.contains("Groningen")
-    and not ["Zone", "Carriage", "Unit", "40", "50"].any(word => run.stdout.contains(word))
+    and not (headings + unit_digits).any(word => run.stdout.contains(word))
 }
 
 fn refused(exit_code: u8, message: Str) -> CommandResult {
@@ -125,10 +123,7 @@ test "the list of a long train's calls isn't cut short" {
   calls.push(samples.call("Terminus", [1], []))
   listed = calls.map(call => "{call.name} ({call.station}) 10:00").join(", ")
   with_services(() => {
-    Peers.will_reply(
-      [:body(json.encode(plan.Listing { train: 1, revision: 7, calls }))],
-      [:status(404)],
-    )
+    Peers.will_reply([:body(plan_json(calls))], [:status(404)])
     expect run_command("1 Breda").stderr
       == "which-carriage: train 1 has no such call. Its calls are \"{listed}\"\n"
   })
@@ -138,10 +133,7 @@ test "a name in the list of calls can't control the terminal or add a line" {
   var calls = northbound()
   calls[0].name = "Ro\u{1b}[2J\nforged"
   with_services(() => {
-    Peers.will_reply(
-      [:body(json.encode(plan.Listing { train: 1, revision: 7, calls }))],
-      [:revision(7)],
-    )
+    Peers.will_reply([:body(plan_json(calls))], [:revision(7)])
     expect run_command("1 Breda").stderr.contains("are \"Ro\u{fffd}[2J\u{fffd}forged (RO) 10:00, ")
   })
 }
@@ -149,7 +141,7 @@ test "a name in the list of calls can't control the terminal or add a line" {
 test "a train that leaves twice is boarded by its time" {
   var calls = northbound()
   calls[0] = plan.Call { ..calls[0], name: "Gouda", time: "09:15" }
-  twice = Reply.body(json.encode(plan.Listing { train: 1, revision: 7, calls }))
+  twice = Reply.body(plan_json(calls))
   with_services(() => {
     Peers.will_reply([twice], [:revision(7)])
     expect run_command("1 Gouda")
@@ -162,10 +154,7 @@ test "a train can't be boarded where its doors stay shut" {
   var calls = northbound()
   calls[2].doors_open = false
   with_services(() => {
-    Peers.will_reply(
-      [:body(json.encode(plan.Listing { train: 1, revision: 7, calls }))],
-      [:revision(7)],
-    )
+    Peers.will_reply([:body(plan_json(calls))], [:revision(7)])
     expect run_command("1 Gouda") == refused(1, "train 1 doesn't open its doors at Gouda")
   })
 }
@@ -193,11 +182,11 @@ test "a planner that keeps failing is tried three times" {
 }
 
 test "a plan that's damaged, impossible or for another train isn't used" {
-  cut_short = json.encode(plan.Listing { train: 1, revision: 7, calls: northbound()[..6] })
-  other = json.encode(plan.Listing { train: 2, revision: 7, calls: northbound() })
+  cut_short = plan_json(northbound()[..6])
+  other = plan_json(northbound(), train: 2)
   with_services(() => {
     set_peer_behavior("planner", Behavior {
-      body: each("<html>", plan_json(7)[..99], cut_short, other),
+      body: each("<html>", northbound_plan(7)[..99], cut_short, other),
     })
 
     run = run_command("1 Gouda")
@@ -206,7 +195,7 @@ test "a plan that's damaged, impossible or for another train isn't used" {
 }
 
 test "without a usable composition, the advice has no positions" {
-  good = composition_json(7)
+  good = northbound_composition(7)
   with_services(() => {
     set_peer_behavior(
       "depot",
@@ -259,8 +248,7 @@ test "after three reads a second apart, it gives up on positions and says so" {
 }
 
 test "units that don't fit the plan are a disagreement, even at the same revision" {
-  starts: List<ListedTrain> = [ListedTrain { train: 1, units: [unit(407, 2)] }]
-  misfit = Reply.body(json.encode(composition.Listing { train: 1, revision: 7, starts }))
+  misfit = Reply.body(composition_json([[unit(407, 2)]]))
   with_services(() => {
     Peers.will_reply([:revision(7)], [misfit])
     expect lacks_positions(run_command("1 Gouda"))
@@ -326,8 +314,8 @@ test "whatever is asked, the answer tells of a disagreement just if there is one
   var calls = northbound()
   calls[0] = plan.Call { ..calls[0], name: "Gouda", time: "09:15" }
   calls[3].doors_open = false
-  planned = Reply.body(json.encode(plan.Listing { train: 1, revision: 7, calls }))
-  misfit = Reply.body(json.encode(composition.Listing { train: 1, revision: 7, starts: [] }))
+  planned = Reply.body(plan_json(calls))
+  misfit = Reply.body(composition_json([]))
   (composed, disagrees) = each(
     (Reply.revision(7), false),
     (Reply.status(404), false),
@@ -412,8 +400,16 @@ test "whatever the network does, positions only come from the revision that both
 
 // ## The demo, with one thing changed
 
-const demo_plan: Str = embed "../demo/plans/545"
-const demo_composition: Str = embed "../demo/compositions/545"
+const plan_file: Str = embed "../demo/plans/545"
+const composition_file: Str = embed "../demo/compositions/545"
+
+fn demo_plan(revision: Int = 7) -> Text { at_revision(plan_file, revision) }
+
+fn demo_composition(revision: Int = 7) -> Text { at_revision(composition_file, revision) }
+
+fn at_revision(answer: Str, revision: Int) -> Text {
+  changed(answer, `"revision": 7`, "\"revision\": {revision}")
+}
 
 // Replaces the first `before`, which has to be there.
 fn changed(answer: Str, before: Str, after: Str) -> Text {
@@ -425,7 +421,7 @@ fn with_field(answer: Str, field: Str, beside: Str) -> Text {
   changed(answer, beside, "{field}, {beside}")
 }
 
-fn run_demo(planned: Str = demo_plan, composed: Str = demo_composition) -> CommandResult {
+fn run_demo(planned: Str = demo_plan(), composed: Str = demo_composition()) -> CommandResult {
   Peers.will_reply([:body(planned)], [:body(composed)])
   run_command("545 Gouda")
 }
@@ -443,8 +439,9 @@ fn lacks_composition(run: CommandResult, reason: Str) -> Bool {
 }
 
 test "a plan without my train isn't used" {
-  empty = `{"train": 545, "revision": 7, "calls": []}`
-  (planned, composed) = (changed(demo_plan, "545", "99"), changed(demo_composition, "545", "99"))
+  empty = plan_json([], train: 545)
+  (planned, composed) =
+    (changed(demo_plan(), "545", "99"), changed(demo_composition(), "545", "99"))
   with_services(() => {
     expect lacks_plan(run_demo(empty), "has no call for train 545")
 
@@ -454,10 +451,10 @@ test "a plan without my train isn't used" {
 }
 
 test "a plan without my train at a reread leaves the last one, without positions" {
-  empty = `{"train": 545, "revision": 8, "calls": []}`
-  ahead = changed(demo_composition, `"revision": 7`, `"revision": 8`)
+  empty = plan_json([], revision: 8, train: 545)
+  ahead = demo_composition(revision: 8)
   with_services(() => {
-    Peers.will_reply([:body(demo_plan), :body(empty)], [:body(ahead)])
+    Peers.will_reply([:body(demo_plan()), :body(empty)], [:body(ahead)])
     run = run_command("545 Gouda")
     expect lacks_positions(run) and run.stderr.contains("has no call for train 545")
   })
@@ -465,7 +462,7 @@ test "a plan without my train at a reread leaves the last one, without positions
 
 test "a plan with a misspelt field isn't used" {
   with_services(() => {
-    expect lacks_plan(run_demo(changed(demo_plan, "reverses", "reverse")), `reverse"`)
+    expect lacks_plan(run_demo(changed(demo_plan(), "reverses", "reverse")), `reverse"`)
   })
 }
 
@@ -479,32 +476,32 @@ test "a plan with an unknown field at any depth isn't used" {
     `"reverses"`,
   )
   with_services(() => {
-    expect lacks_plan(run_demo(with_field(demo_plan, `"colour": "blue"`, beside)), "colour")
+    expect lacks_plan(run_demo(with_field(demo_plan(), `"colour": "blue"`, beside)), "colour")
   })
 }
 
 test "a composition with an unknown field at any depth isn't used" {
   beside = each(`"number": 1,`, `"revision"`, `"units"`, `"number": 4011`)
-  composed = with_field(demo_composition, `"Closed": true`, beside)
+  composed = with_field(demo_composition(), `"Closed": true`, beside)
   with_services(() => {
     expect lacks_composition(run_demo(composed: composed), "Closed")
   })
 }
 
 test "a composition with an unknown field isn't used at a reread" {
-  behind = changed(demo_composition, `"revision": 7`, `"revision": 6`)
-  misspelt = with_field(demo_composition, `"Closed": true`, `"number": 1,`)
+  behind = demo_composition(revision: 6)
+  misspelt = with_field(demo_composition(), `"Closed": true`, `"number": 1,`)
   with_services(() => {
-    Peers.will_reply([:body(demo_plan)], [:body(behind), :body(misspelt)])
+    Peers.will_reply([:body(demo_plan())], [:body(behind), :body(misspelt)])
     expect lacks_composition(run_command("545 Gouda"), "Closed")
   })
 }
 
 test "a plan with an unknown field at a reread leaves the last one, without positions" {
-  behind = changed(demo_plan, `"revision": 7`, `"revision": 6`)
-  misspelt = changed(demo_plan, "reverses", "reverse")
+  behind = demo_plan(revision: 6)
+  misspelt = changed(demo_plan(), "reverses", "reverse")
   with_services(() => {
-    Peers.will_reply([:body(behind), :body(misspelt)], [:body(demo_composition)])
+    Peers.will_reply([:body(behind), :body(misspelt)], [:body(demo_composition())])
     run = run_command("545 Gouda")
     expect lacks_positions(run) and run.stdout.contains("Train 545 reverses at Utrecht")
     expect run.stderr.contains(`reverse"`)
@@ -512,10 +509,10 @@ test "a plan with an unknown field at a reread leaves the last one, without posi
 }
 
 test "an unknown field is named even if the plan is known to be behind" {
-  ahead = changed(demo_composition, `"revision": 7`, `"revision": 8`)
+  ahead = demo_composition(revision: 8)
   misspelt = with_field(ahead, `"Closed": true`, `"number": 1,`)
   with_services(() => {
-    Peers.will_reply([:body(demo_plan)], [:body(ahead), :body(misspelt)])
+    Peers.will_reply([:body(demo_plan())], [:body(ahead), :body(misspelt)])
     run = run_command("545 Gouda")
     expect lacks_positions(run) and run.stdout.contains("may be out of date")
     expect run.stderr.contains("Closed")
@@ -523,7 +520,7 @@ test "an unknown field is named even if the plan is known to be behind" {
 }
 
 test "a plan isn't used if a train stands for anything but 0 to 86,400 whole seconds" {
-  planned = changed(demo_plan, `"stands_s": 180`, `"stands_s": ` + each("-1", "86401", "57.5"))
+  planned = changed(demo_plan(), `"stands_s": 180`, `"stands_s": ` + each("-1", "86401", "57.5"))
   with_services(() => { expect lacks_plan(run_demo(planned), "stands_s") })
 }
 
@@ -532,7 +529,7 @@ const warned_off_4011 = "Unit 4011 runs as far as Groningen, but don't board it 
 
 // Closes the first carriages of unit 4011.
 fn demo_with_closed(count: Int) -> Text {
-  var composed: Text = demo_composition
+  var composed = demo_composition()
   for number in 1..=count {
     composed = with_field(composed, `"closed": true`, "\"number\": {number},")
   }
@@ -541,7 +538,7 @@ fn demo_with_closed(count: Int) -> Text {
 }
 
 test "a unit that stops past the platform at its last stop comes with a warning" {
-  planned = changed(demo_plan, `"12:42", "front_cm": 1000`, `"12:42", "front_cm": 19000`)
+  planned = changed(demo_plan(), `"12:42", "front_cm": 1000`, `"12:42", "front_cm": 19000`)
   with_services(() => {
     run = run_demo(planned)
     expect run.exit_code == 0 and run.stdout.contains(warned_off_4011)
@@ -564,7 +561,7 @@ test "a closed unit comes with a warning, unless one carriage is open" {
 
 // Gives units 4011 and 4240, which have 3 and 4 carriages, more at the front.
 fn demo_with_sizes(first: Size, second: Size) -> Text {
-  var composed: Text = demo_composition
+  var composed = demo_composition()
   for (number, extra) in [(4011, first - 3), (4240, second - 4)] {
     start = "{number}, \"carriages\": ["
     added = List.filled_by(extra, at => "\{\"number\": {at + 5}, \"length_cm\": 2700},")
@@ -585,30 +582,30 @@ test "a composition may have 500 carriages in all, and a closed one counts" {
 test "a station's name may have 200 bytes, and is printed whole" {
   name = "é".repeat(100)
   with_services(() => {
-    run = run_demo(changed(demo_plan, "Assen", name))
+    run = run_demo(changed(demo_plan(), "Assen", name))
     expect run.exit_code == 0 and run.stdout.contains("\n{name}  12:25  B ")
-    expect lacks_plan(run_demo(changed(demo_plan, "Assen", name + "e")), "200 bytes")
+    expect lacks_plan(run_demo(changed(demo_plan(), "Assen", name + "e")), "200 bytes")
   })
 }
 
 test "an answer that's beyond a limit isn't used at a reread" {
   with_services(() => {
-    old_plan = changed(demo_plan, `"revision": 7`, `"revision": 6`)
-    long_name = changed(demo_plan, "Assen", "e".repeat(201))
-    Peers.will_reply([:body(old_plan), :body(long_name)], [:body(demo_composition)])
+    old_plan = demo_plan(revision: 6)
+    long_name = changed(demo_plan(), "Assen", "e".repeat(201))
+    Peers.will_reply([:body(old_plan), :body(long_name)], [:body(demo_composition())])
     run = run_command("545 Gouda")
     expect lacks_positions(run) and run.stdout.contains("Assen")
     expect run.stderr.contains("200 bytes")
 
-    old_composition = changed(demo_composition, `"revision": 7`, `"revision": 6`)
-    Peers.will_reply([:body(demo_plan)], [:body(old_composition), :body(demo_with_sizes(497, 4))])
+    old_composition = demo_composition(revision: 6)
+    Peers.will_reply([:body(demo_plan())], [:body(old_composition), :body(demo_with_sizes(497, 4))])
     expect lacks_composition(run_command("545 Gouda"), "500 carriages")
   })
 }
 
 // ## Routes
 
-fn from_rotterdam(planned: Str = demo_plan, composed: Str = demo_composition) -> CommandResult {
+fn from_rotterdam(planned: Str = demo_plan(), composed: Str = demo_composition()) -> CommandResult {
   Peers.will_reply([:body(planned)], [:body(composed)])
   run_command("545 RTD")
 }
@@ -616,7 +613,7 @@ fn from_rotterdam(planned: Str = demo_plan, composed: Str = demo_composition) ->
 // With none at Zwolle, the field is left out.
 fn demo_standing(gouda: Int, zwolle: Int?) -> Text {
   at_zwolle = if zwolle is some(seconds) { "\"stands_s\": {seconds}," } else { "" }
-  planned = changed(demo_plan, `"stands_s": 300,`, at_zwolle)
+  planned = changed(demo_plan(), `"stands_s": 300,`, at_zwolle)
   changed(planned, `"stands_s": 180`, "\"stands_s\": {gouda}")
 }
 
@@ -667,7 +664,7 @@ test "from Rotterdam, the demo has me step into the other unit at Gouda" {
 
     """
   with_services(() => {
-    expect from_rotterdam(each(copy demo_plan, demo_standing(86_400, 300)))
+    expect from_rotterdam(each(demo_plan(), demo_standing(86_400, 300)))
       == rotterdam_with([to_meppel, to_leeuwarden])
   })
 }
@@ -675,7 +672,7 @@ test "from Rotterdam, the demo has me step into the other unit at Gouda" {
 test "destinations with the same route share a block" {
   to_both = changed(to_leeuwarden, "For ", "For Meppel 12:01, ")
   with_services(() => {
-    expect from_rotterdam(changed(demo_plan, `"length_cm": 9000`, `"length_cm": 30000`))
+    expect from_rotterdam(changed(demo_plan(), `"length_cm": 9000`, `"length_cm": 30000`))
       == rotterdam_with([to_both])
   })
 }
@@ -708,7 +705,7 @@ test "a later step is chosen if it saves a walk" {
 }
 
 test "advice without positions has no routes" {
-  behind = changed(demo_composition, `"revision": 7`, `"revision": 6`)
+  behind = demo_composition(revision: 6)
   with_services(() => {
     expect from_rotterdam(composed: behind) == CommandResult {
       exit_code: 4,
@@ -746,8 +743,8 @@ fn plain_call(name: Str, time: plan.Time, length: train.Centimetres) -> Call {
 }
 
 fn from_a(calls: [Call], trains: [List<ListedUnit>]) -> Text {
-  planned = json.encode(plan.Listing { train: 1, revision: 7, calls })
-  Peers.will_reply([:body(planned)], [:body(json.encode(samples.listing_of(trains)))])
+  planned = plan_json(calls)
+  Peers.will_reply([:body(planned)], [:body(composition_json(trains))])
   run = run_command("1 A")
   expect run.exit_code == 0 and run.stderr == ""
   run.stdout
@@ -841,8 +838,8 @@ test "a stop that's two steps away has a route, and one that's three away has no
 
 // ## One destination
 
-fn ask(question: Str, planned: Str = demo_plan) -> CommandResult {
-  Peers.will_reply([:body(planned)], [:body(demo_composition)])
+fn ask(question: Str, planned: Str = demo_plan()) -> CommandResult {
+  Peers.will_reply([:body(planned)], [:body(demo_composition())])
   run_command(question)
 }
 
@@ -873,7 +870,7 @@ test "if my stop's platform is short, I'm told which carriages to keep to" {
 }
 
 test "on a platform with no zones, I'm told what to board for my stop" {
-  var listing = json.decode<plan.Listing>(demo_plan)
+  var listing = json.decode<plan.Listing>(demo_plan())
   listing.calls[2].platform.zones = []
   planned = json.encode(listing)
   with_services(() => {
@@ -885,7 +882,7 @@ test "on a platform with no zones, I'm told what to board for my stop" {
 }
 
 test "a route to my stop is headed with that stop alone" {
-  planned = changed(demo_plan, `"length_cm": 9000`, `"length_cm": 30000`)
+  planned = changed(demo_plan(), `"length_cm": 9000`, `"length_cm": 30000`)
   with_services(() => {
     expect ask("545 RTD --to Leeuwarden", planned) == at_rotterdam(to_leeuwarden.trim_end())
   })
@@ -920,7 +917,7 @@ test "if no stop has the name that I give, I'm shown the stops from where I boar
 test "a stop that isn't ahead is refused in my own spelling, on the plan alone" {
   stop = each("Paris", "RTD", "Gouda", "pARIS", "Den Haag Centraal", "Liège", "x".repeat(2000))
   with_services(() => {
-    Peers.will_reply([:body(demo_plan)], [each(Reply.body(demo_composition), :status(404))])
+    Peers.will_reply([:body(demo_plan())], [each(Reply.body(demo_composition()), :status(404))])
     expect run_command("545 Gouda --to '{stop}'") == no_stop("Gouda", stop, after_gouda)
   })
 }
@@ -930,8 +927,8 @@ test "on any journey, part of a stop's name gets me every row of the table, in o
   has_composition: Bool,
 ) {
   railway = model.Railway(script)
-  planned = json.encode(plan.Listing { train: 1, revision: 7, calls: railway.calls })
-  composed = json.encode(samples.listing_of(railway.starts))
+  planned = plan_json(railway.calls)
+  composed = composition_json(railway.starts)
   with_services(() => {
     Peers.will_reply(
       [:body(planned)],
@@ -949,7 +946,7 @@ test "on any journey, part of a stop's name gets me every row of the table, in o
 }
 
 test "a name in the list of stops can't control the terminal or add a line" {
-  planned = demo_plan.replace("Gouda", `Go\u001b[2J\nforged`).replace("Assen", `As\u001b\nforged`)
+  planned = demo_plan().replace("Gouda", `Go\u001b[2J\nforged`).replace("Assen", `As\u001b\nforged`)
   with_services(() => {
     expect ask("545 GD --to Paris", planned) == no_stop(
       "Go\u{fffd}[2J\u{fffd}forged",
@@ -992,10 +989,7 @@ test "each call at the station that I name is answered" {
     Call { ..base, station: "B", name: "B", time: "10:30", departs: [] },
   ]
   with_services(() => {
-    Peers.will_reply(
-      [:body(json.encode(plan.Listing { train: 1, revision: 7, calls }))],
-      [:body(json.encode(samples.listing_of([[unit(41, 4)]])))],
-    )
+    Peers.will_reply([:body(plan_json(calls))], [:body(composition_json([[unit(41, 4)]]))])
     expect run_command("1 A --to B") == CommandResult {
       exit_code: 0,
       stdout: """
@@ -1011,9 +1005,9 @@ test "each call at the station that I name is answered" {
 }
 
 test "advice without positions is whole, even if I name my stop" {
-  behind = changed(demo_composition, `"revision": 7`, `"revision": 6`)
+  behind = demo_composition(revision: 6)
   with_services(() => {
-    Peers.will_reply([:body(demo_plan)], [each(Reply.status(404), :body(behind))])
+    Peers.will_reply([:body(demo_plan())], [each(Reply.status(404), :body(behind))])
     run = run_command("545 Gouda --to Groningen")
     expect lacks_positions(run) and run == run_command("545 Gouda")
   })
@@ -1023,8 +1017,7 @@ test "advice without positions is whole, even if I name my stop" {
 
 // The demo's plan, with Amersfoort 11:04 listed before Utrecht 10:49.
 fn demo_out_of_order(revision: Int = 7) -> Text {
-  var listing = json.decode<plan.Listing>(demo_plan)
-  listing.revision = revision
+  var listing = json.decode<plan.Listing>(demo_plan(revision))
   listing.calls.swap(3, 4)
   json.encode(listing)
 }
@@ -1056,10 +1049,7 @@ test "a departure must arrive 0 to 12 hours later, counting forward through midn
         plain_call("A", departure, 5000),
         Call { ..plain_call("B", arrival, 5000), departs: [] },
       ]
-      Peers.will_reply(
-        [:body(json.encode(plan.Listing { train: 1, revision: 7, calls }))],
-        [:body(json.encode(samples.listing_of([[unit(41, 2)]])))],
-      )
+      Peers.will_reply([:body(plan_json(calls))], [:body(composition_json([[unit(41, 2)]]))])
       run = run_command("1 A")
       expect run.exit_code == exit_code and run.stdout.is_empty() == (exit_code == 3)
     }
@@ -1067,9 +1057,9 @@ test "a departure must arrive 0 to 12 hours later, counting forward through midn
 }
 
 test "a plan that's out of order at a reread leaves the last one, without positions" {
-  ahead = changed(demo_composition, `"revision": 7`, `"revision": 8`)
+  ahead = demo_composition(revision: 8)
   with_services(() => {
-    Peers.will_reply([:body(demo_plan), :body(demo_out_of_order(8))], [:body(ahead)])
+    Peers.will_reply([:body(demo_plan()), :body(demo_out_of_order(8))], [:body(ahead)])
     run = run_command("545 Gouda")
     expect lacks_positions(run) and run.stderr.contains("can't reread the plan: train 545 leaves")
     expect run.stdout.contains("""
@@ -1093,7 +1083,7 @@ fn dividing_twice() -> List<Call> {
 }
 
 fn table_without_positions(question: Str, calls: [Call]) -> Text {
-  planned = json.encode(plan.Listing { train: 1, revision: 7, calls })
+  planned = plan_json(calls)
   Peers.will_reply([:body(planned)], [:status(404)])
   run = run_command(question)
   expect run.exit_code == 4

@@ -1,4 +1,5 @@
 // Journeys for the tests to share.
+import json
 import ./composition { Composition, ListedCarriage, ListedTrain, ListedUnit }
 import ./journey { Journey }
 import ./plan { Arrival, Call, Departure, Listing, Plan }
@@ -56,7 +57,7 @@ pub fn unit(number: u32, size: Size) -> ListedUnit {
 }
 
 // The units of trains 1, 2 and so on.
-pub fn listing_of(trains: [List<ListedUnit>], revision: Int = 7) -> composition.Listing {
+fn listing_of(trains: [List<ListedUnit>], revision: Int) -> composition.Listing {
   starts = List.filled_by(trains.size, at => ListedTrain { train: u32(at + 1), units: trains[at] })
   composition.Listing { train: 1, revision, starts }
 }
@@ -67,4 +68,14 @@ pub fn composition_of(trains: [List<ListedUnit>], revision: Int = 7) -> Composit
 
 pub fn journey_of(calls: [Call], trains: [List<ListedUnit>]) -> Journey {
   journey.follow(plan_of(calls), composition_of(trains))
+}
+
+// ## What the services would send
+
+pub fn plan_json(calls: [Call], revision: Int = 7, train: u32 = 1) -> Text {
+  json.encode(Listing { train, revision, calls })
+}
+
+pub fn composition_json(trains: [List<ListedUnit>], revision: Int = 7) -> Text {
+  json.encode(listing_of(trains, revision))
 }

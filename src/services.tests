@@ -1,5 +1,5 @@
 // What a service may send, tried on the text of its answer.
-import ./samples { call, part, unit, whole }
+import ./samples { call, composition_json, part, plan_json, unit, whole }
 
 type Service = planner | compositions
 
@@ -30,7 +30,7 @@ test "a plan is refused just if none of its parts has the number that's asked fo
     call("Assen", [numbers[0]], []),
     call("Meppel", [numbers[2]], []),
   ]
-  found = complaint(:planner, json.encode(plan.Listing { train: 1, revision: 7, calls }))
+  found = complaint(:planner, plan_json(calls))
   expect_refused_if(not numbers.has(1), found, "has no call for train 1")
 }
 
@@ -39,16 +39,12 @@ test "a plan is refused just if none of its parts has the number that's asked fo
 // Every object in these has every field that README.md lists for it, so there's none to add.
 fn full_answer(service: Service) -> Text {
   match service {
-    :planner => json.encode(plan.Listing {
-      train: 1,
-      revision: 7,
-      calls: [
-        call("Gouda", [1, 2], [part(1, 1), part(2, 1)]),
-        call("Assen", [1], []),
-        call("Meppel", [2], []),
-      ],
-    })
-    :compositions => json.encode(samples.listing_of([[unit(40, 2), unit(41, 1)], [unit(50, 1)]]))
+    :planner => plan_json([
+      call("Gouda", [1, 2], [part(1, 1), part(2, 1)]),
+      call("Assen", [1], []),
+      call("Meppel", [2], []),
+    ])
+    :compositions => composition_json([[unit(40, 2), unit(41, 1)], [unit(50, 1)]])
   }
 }
 
