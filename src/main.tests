@@ -4,7 +4,6 @@ import server/scenarios {
   Behavior, CommandResult, FakeResponse, PeerRequest, Peers, checkpoint, peer_address, run_command,
   set_peer, set_peer_behavior,
 }
-import ./composition { ListedUnit }
 import ./model
 import ./plan { Call }
 import ./platform { Platform }
@@ -70,6 +69,26 @@ fn with_services(scene: fn()) {
   scenarios.run(main, autostart: false, settings: variables, scene)
 }
 
+// Runs the command against services that give these answers at every read. With none for the
+// composition, that service doesn't know the train.
+fn ask(
+  question: Str,
+  planned: Str = demo_plan(),
+  composed: Str? = demo_composition(),
+) -> CommandResult {
+  Peers.will_reply(
+    [:body(planned)],
+    [if composed is some(body) { :body(body) } else { :status(404) }],
+  )
+  run_command(question)
+}
+
+// What was printed by a run that has to have given positions, with no complaint.
+fn advice_in(run: CommandResult) -> Text {
+  expect run.exit_code == 0 and run.stderr == ""
+  run.stdout
+}
+
 fn has_positions(run: CommandResult, revision: Int) -> Bool {
   run.exit_code == 0
     and run.stdout.contains("Leeuwarden  10:00  B C    unit {500 + revision}\n")
@@ -123,8 +142,7 @@ test "the list of a long train's calls isn't cut short" {
   calls.push(samples.call("Terminus", [1], []))
   listed = calls.map(call => "{call.name} ({call.station}) 10:00").join(", ")
   with_services(() => {
-    Peers.will_reply([:body(plan_json(calls))], [:status(404)])
-    expect run_command("1 Breda").stderr
+    expect ask("1 Breda", plan_json(calls), none).stderr
       == "which-carriage: train 1 has no such call. Its calls are \"{listed}\"\n"
   })
 }
@@ -133,20 +151,19 @@ test "a name in the list of calls can't control the terminal or add a line" {
   var calls = northbound()
   calls[0].name = "Ro\u{1b}[2J\nforged"
   with_services(() => {
-    Peers.will_reply([:body(plan_json(calls))], [:revision(7)])
-    expect run_command("1 Breda").stderr.contains("are \"Ro\u{fffd}[2J\u{fffd}forged (RO) 10:00, ")
+    run = ask("1 Breda", plan_json(calls), northbound_composition(7))
+    expect run.stderr.contains("are \"Ro\u{fffd}[2J\u{fffd}forged (RO) 10:00, ")
   })
 }
 
 test "a train that leaves twice is boarded by its time" {
   var calls = northbound()
   calls[0] = plan.Call { ..calls[0], name: "Gouda", time: "09:15" }
-  twice = Reply.body(plan_json(calls))
+  (planned, composed) = (plan_json(calls), northbound_composition(7))
   with_services(() => {
-    Peers.will_reply([twice], [:revision(7)])
-    expect run_command("1 Gouda")
+    expect ask("1 Gouda", planned, composed)
       == refused(1, `train 1 leaves Gouda more than once, so give --at one of "09:15, 10:00"`)
-    expect has_positions(run_command("1 Gouda --at 10:00"), 7)
+    expect has_positions(ask("1 Gouda --at 10:00", planned, composed), 7)
   })
 }
 
@@ -154,8 +171,8 @@ test "a train can't be boarded where its doors stay shut" {
   var calls = northbound()
   calls[2].doors_open = false
   with_services(() => {
-    Peers.will_reply([:body(plan_json(calls))], [:revision(7)])
-    expect run_command("1 Gouda") == refused(1, "train 1 doesn't open its doors at Gouda")
+    expect ask("1 Gouda", plan_json(calls), northbound_composition(7))
+      == refused(1, "train 1 doesn't open its doors at Gouda")
   })
 }
 
@@ -421,11 +438,6 @@ fn with_field(answer: Str, field: Str, beside: Str) -> Text {
   changed(answer, beside, "{field}, {beside}")
 }
 
-fn run_demo(planned: Str = demo_plan(), composed: Str = demo_composition()) -> CommandResult {
-  Peers.will_reply([:body(planned)], [:body(composed)])
-  run_command("545 Gouda")
-}
-
 fn lacks_plan(run: CommandResult, reason: Str) -> Bool {
   run.exit_code == 3 and run.stdout == "" and run.stderr.contains(reason)
 }
@@ -443,10 +455,8 @@ test "a plan without my train isn't used" {
   (planned, composed) =
     (changed(demo_plan(), "545", "99"), changed(demo_composition(), "545", "99"))
   with_services(() => {
-    expect lacks_plan(run_demo(empty), "has no call for train 545")
-
-    Peers.will_reply([:body(planned)], [:body(composed)])
-    expect lacks_plan(run_command("99 Gouda"), "has no call for train 99")
+    expect lacks_plan(ask("545 Gouda", empty), "has no call for train 545")
+    expect lacks_plan(ask("99 Gouda", planned, composed), "has no call for train 99")
   })
 }
 
@@ -462,7 +472,7 @@ test "a plan without my train at a reread leaves the last one, without positions
 
 test "a plan with a misspelt field isn't used" {
   with_services(() => {
-    expect lacks_plan(run_demo(changed(demo_plan(), "reverses", "reverse")), `reverse"`)
+    expect lacks_plan(ask("545 Gouda", changed(demo_plan(), "reverses", "reverse")), `reverse"`)
   })
 }
 
@@ -476,7 +486,10 @@ test "a plan with an unknown field at any depth isn't used" {
     `"reverses"`,
   )
   with_services(() => {
-    expect lacks_plan(run_demo(with_field(demo_plan(), `"colour": "blue"`, beside)), "colour")
+    expect lacks_plan(
+      ask("545 Gouda", with_field(demo_plan(), `"colour": "blue"`, beside)),
+      "colour",
+    )
   })
 }
 
@@ -484,7 +497,7 @@ test "a composition with an unknown field at any depth isn't used" {
   beside = each(`"number": 1,`, `"revision"`, `"units"`, `"number": 4011`)
   composed = with_field(demo_composition(), `"Closed": true`, beside)
   with_services(() => {
-    expect lacks_composition(run_demo(composed: composed), "Closed")
+    expect lacks_composition(ask("545 Gouda", composed: composed), "Closed")
   })
 }
 
@@ -521,7 +534,7 @@ test "an unknown field is named even if the plan is known to be behind" {
 
 test "a plan isn't used if a train stands for anything but 0 to 86,400 whole seconds" {
   planned = changed(demo_plan(), `"stands_s": 180`, `"stands_s": ` + each("-1", "86401", "57.5"))
-  with_services(() => { expect lacks_plan(run_demo(planned), "stands_s") })
+  with_services(() => { expect lacks_plan(ask("545 Gouda", planned), "stands_s") })
 }
 
 const warned_off_4011 = "Unit 4011 runs as far as Groningen, but don't board it for that stop.\n"
@@ -540,7 +553,7 @@ fn demo_with_closed(count: Int) -> Text {
 test "a unit that stops past the platform at its last stop comes with a warning" {
   planned = changed(demo_plan(), `"12:42", "front_cm": 1000`, `"12:42", "front_cm": 19000`)
   with_services(() => {
-    run = run_demo(planned)
+    run = ask("545 Gouda", planned)
     expect run.exit_code == 0 and run.stdout.contains(warned_off_4011)
     expect run.stdout.ends_with("""
       Assen                12:25  B        unit 4011
@@ -552,9 +565,9 @@ test "a unit that stops past the platform at its last stop comes with a warning"
 
 test "a closed unit comes with a warning, unless one carriage is open" {
   with_services(() => {
-    run = run_demo(composed: demo_with_closed(3))
+    run = ask("545 Gouda", composed: demo_with_closed(3))
     expect run.exit_code == 0 and run.stdout.contains(warned_off_4011)
-    expect run_demo(composed: demo_with_closed(2)).stdout
+    expect ask("545 Gouda", composed: demo_with_closed(2)).stdout
       .contains("Unit 4011 runs as far as Groningen.\n")
   })
 }
@@ -574,17 +587,17 @@ fn demo_with_sizes(first: Size, second: Size) -> Text {
 test "a composition may have 500 carriages in all, and a closed one counts" {
   one_closed = with_field(demo_with_sizes(250, 251), `"closed": true`, `"number": 4,`)
   with_services(() => {
-    expect run_demo(composed: demo_with_sizes(250, 250)).exit_code == 0
-    expect lacks_composition(run_demo(composed: one_closed), "500 carriages")
+    expect ask("545 Gouda", composed: demo_with_sizes(250, 250)).exit_code == 0
+    expect lacks_composition(ask("545 Gouda", composed: one_closed), "500 carriages")
   })
 }
 
 test "a station's name may have 200 bytes, and is printed whole" {
   name = "é".repeat(100)
   with_services(() => {
-    run = run_demo(changed(demo_plan(), "Assen", name))
+    run = ask("545 Gouda", changed(demo_plan(), "Assen", name))
     expect run.exit_code == 0 and run.stdout.contains("\n{name}  12:25  B ")
-    expect lacks_plan(run_demo(changed(demo_plan(), "Assen", name + "e")), "200 bytes")
+    expect lacks_plan(ask("545 Gouda", changed(demo_plan(), "Assen", name + "e")), "200 bytes")
   })
 }
 
@@ -604,11 +617,6 @@ test "an answer that's beyond a limit isn't used at a reread" {
 }
 
 // ## Routes
-
-fn from_rotterdam(planned: Str = demo_plan(), composed: Str = demo_composition()) -> CommandResult {
-  Peers.will_reply([:body(planned)], [:body(composed)])
-  run_command("545 RTD")
-}
 
 // With none at Zwolle, the field is left out.
 fn demo_standing(gouda: Int, zwolle: Int?) -> Text {
@@ -664,7 +672,7 @@ test "from Rotterdam, the demo has me step into the other unit at Gouda" {
 
     """
   with_services(() => {
-    expect from_rotterdam(each(demo_plan(), demo_standing(86_400, 300)))
+    expect ask("545 RTD", each(demo_plan(), demo_standing(86_400, 300)))
       == rotterdam_with([to_meppel, to_leeuwarden])
   })
 }
@@ -672,7 +680,7 @@ test "from Rotterdam, the demo has me step into the other unit at Gouda" {
 test "destinations with the same route share a block" {
   to_both = changed(to_leeuwarden, "For ", "For Meppel 12:01, ")
   with_services(() => {
-    expect from_rotterdam(changed(demo_plan(), `"length_cm": 9000`, `"length_cm": 30000`))
+    expect ask("545 RTD", changed(demo_plan(), `"length_cm": 9000`, `"length_cm": 30000`))
       == rotterdam_with([to_both])
   })
 }
@@ -686,8 +694,8 @@ test "if there's only time for the shortest step, I walk the rest, and with less
 
     """
   with_services(() => {
-    expect from_rotterdam(demo_standing(57, none)) == rotterdam_with([to_meppel, to_leeuwarden])
-    expect from_rotterdam(demo_standing(56, none))
+    expect ask("545 RTD", demo_standing(57, none)) == rotterdam_with([to_meppel, to_leeuwarden])
+    expect ask("545 RTD", demo_standing(56, none))
       == CommandResult { exit_code: 0, stdout: rotterdam_without_routes }
   })
 }
@@ -700,14 +708,14 @@ test "a later step is chosen if it saves a walk" {
 
     """
   with_services(() => {
-    expect from_rotterdam(demo_standing(57, 300)) == rotterdam_with([to_meppel, to_leeuwarden])
+    expect ask("545 RTD", demo_standing(57, 300)) == rotterdam_with([to_meppel, to_leeuwarden])
   })
 }
 
 test "advice without positions has no routes" {
   behind = demo_composition(revision: 6)
   with_services(() => {
-    expect from_rotterdam(composed: behind) == CommandResult {
+    expect ask("545 RTD", composed: behind) == CommandResult {
       exit_code: 4,
       stdout: """
         Train 545 at Rotterdam Centraal, 10:05, platform 14
@@ -742,20 +750,13 @@ fn plain_call(name: Str, time: plan.Time, length: train.Centimetres) -> Call {
   Call { ..samples.call(name, [1], [whole(1)]), time, platform }
 }
 
-fn from_a(calls: [Call], trains: [List<ListedUnit>]) -> Text {
-  planned = plan_json(calls)
-  Peers.will_reply([:body(planned)], [:body(composition_json(trains))])
-  run = run_command("1 A")
-  expect run.exit_code == 0 and run.stderr == ""
-  run.stdout
-}
-
 // Of unit 41, only carriages 1 and 2 are beside the platform at A, and only 3 and 4 at B.
 fn from_a_to_b(between: [Call], is_second_closed: Bool) -> Text {
   var only = unit(41, 4)
   only.carriages[1].is_closed = is_second_closed
   last = Call { ..plain_call("B", "10:20", 5000), front: -5000, departs: [] }
-  from_a([plain_call("A", "10:00", 5000)] + between + [last], [[only]])
+  planned = plan_json([plain_call("A", "10:00", 5000)] + between + [last])
+  advice_in(ask("1 A", planned, composition_json([[only]])))
 }
 
 const must_move = "\nUnit 41 runs as far as B, but you must move on the way for that stop.\n"
@@ -816,8 +817,9 @@ test "a stop that's two steps away has a route, and one that's three away has no
     }
   })
 
+  composed = composition_json([[unit(41, 1)], [unit(42, 1)], [unit(43, 1)], [unit(44, 1)]])
   with_services(() => {
-    expect from_a(calls, [[unit(41, 1)], [unit(42, 1)], [unit(43, 1)], [unit(44, 1)]]).ends_with("""
+    expect advice_in(ask("1 A", plan_json(calls), composed)).ends_with("""
       B   10:10  -     any carriage
       C   10:20  -     none without a move: see below
       D   10:30  -     none without a move: see below
@@ -837,11 +839,6 @@ test "a stop that's two steps away has a route, and one that's three away has no
 }
 
 // ## One destination
-
-fn ask(question: Str, planned: Str = demo_plan()) -> CommandResult {
-  Peers.will_reply([:body(planned)], [:body(demo_composition())])
-  run_command(question)
-}
 
 fn at_gouda(answer: Str) -> CommandResult {
   CommandResult { exit_code: 0, stdout: "Train 545 at Gouda, 10:24, platform 3\n\n{answer}\n" }
@@ -916,9 +913,9 @@ test "if no stop has the name that I give, I'm shown the stops from where I boar
 
 test "a stop that isn't ahead is refused in my own spelling, on the plan alone" {
   stop = each("Paris", "RTD", "Gouda", "pARIS", "Den Haag Centraal", "Liège", "x".repeat(2000))
+  composed: Text? = each(demo_composition(), none)
   with_services(() => {
-    Peers.will_reply([:body(demo_plan())], [each(Reply.body(demo_composition()), :status(404))])
-    expect run_command("545 Gouda --to '{stop}'") == no_stop("Gouda", stop, after_gouda)
+    expect ask("545 Gouda --to '{stop}'", composed: composed) == no_stop("Gouda", stop, after_gouda)
   })
 }
 
@@ -928,15 +925,11 @@ test "on any journey, part of a stop's name gets me every row of the table, in o
 ) {
   railway = model.Railway(script)
   planned = plan_json(railway.calls)
-  composed = composition_json(railway.starts)
+  composed: Text? = if has_composition { composition_json(railway.starts) } else { none }
   with_services(() => {
-    Peers.will_reply(
-      [:body(planned)],
-      [if has_composition { :body(composed) } else { :status(404) }],
-    )
     for start in railway.boarding_stops().filter(at => railway.visits[at].arrived.has(1)) {
       rows = railway.ahead_of(start).map(there => "{there.name} (ST) {there.time}")
-      expect run_command("1 'station {start}' --to Station") == refused(
+      expect ask("1 'station {start}' --to Station", planned, composed) == refused(
         1,
         "no stop of train 1 after Station {start} is called \"Station\". "
           + "Its stops from there are \"{rows.join(", ")}\"",
@@ -989,8 +982,7 @@ test "each call at the station that I name is answered" {
     Call { ..base, station: "B", name: "B", time: "10:30", departs: [] },
   ]
   with_services(() => {
-    Peers.will_reply([:body(plan_json(calls))], [:body(composition_json([[unit(41, 4)]]))])
-    expect run_command("1 A --to B") == CommandResult {
+    expect ask("1 A --to B", plan_json(calls), composition_json([[unit(41, 4)]])) == CommandResult {
       exit_code: 0,
       stdout: """
         Train 1 at A, 10:00, platform 1
@@ -1005,11 +997,10 @@ test "each call at the station that I name is answered" {
 }
 
 test "advice without positions is whole, even if I name my stop" {
-  behind = demo_composition(revision: 6)
+  composed: Text? = each(none, demo_composition(revision: 6))
   with_services(() => {
-    Peers.will_reply([:body(demo_plan())], [each(Reply.status(404), :body(behind))])
-    run = run_command("545 Gouda --to Groningen")
-    expect lacks_positions(run) and run == run_command("545 Gouda")
+    run = ask("545 Gouda --to Groningen", composed: composed)
+    expect lacks_positions(run) and run == ask("545 Gouda", composed: composed)
   })
 }
 
@@ -1049,8 +1040,7 @@ test "a departure must arrive 0 to 12 hours later, counting forward through midn
         plain_call("A", departure, 5000),
         Call { ..plain_call("B", arrival, 5000), departs: [] },
       ]
-      Peers.will_reply([:body(plan_json(calls))], [:body(composition_json([[unit(41, 2)]]))])
-      run = run_command("1 A")
+      run = ask("1 A", plan_json(calls), composition_json([[unit(41, 2)]]))
       expect run.exit_code == exit_code and run.stdout.is_empty() == (exit_code == 3)
     }
   })
@@ -1082,10 +1072,7 @@ fn dividing_twice() -> List<Call> {
   ]
 }
 
-fn table_without_positions(question: Str, calls: [Call]) -> Text {
-  planned = plan_json(calls)
-  Peers.will_reply([:body(planned)], [:status(404)])
-  run = run_command(question)
+fn table_in(run: CommandResult) -> Text {
   expect run.exit_code == 4
   run.stdout.cut_text("Advice\n").1 else panic("there's no table")
 }
@@ -1098,11 +1085,12 @@ test "without positions, I'm told the first split on my way as well as the last"
     E   10:50  ask which part goes there: the train divides at B and again at C
 
     """
+  planned = plan_json(dividing_twice())
   with_services(() => {
-    expect table_without_positions("1 A", dividing_twice())
+    expect table_in(ask("1 A", planned, none))
       == "B   10:10  the train doesn't divide on the way\n" + beyond_b
-    expect table_without_positions("1 B", dividing_twice()) == beyond_b
-    expect table_without_positions("1 C", dividing_twice()) == """
+    expect table_in(ask("1 B", planned, none)) == beyond_b
+    expect table_in(ask("1 C", planned, none)) == """
       D   10:40  ask which part goes there: the train divides at C
       E   10:50  ask which part goes there: the train divides at C
 
@@ -1114,6 +1102,6 @@ test "two splits at one station are both named" {
   var calls = dividing_twice()
   calls[3] = Call { ..calls[3], station: "B", name: "B" }
   with_services(() => {
-    expect table_without_positions("1 A", calls).ends_with("divides at B and again at B\n")
+    expect table_in(ask("1 A", plan_json(calls), none)).ends_with("divides at B and again at B\n")
   })
 }
