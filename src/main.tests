@@ -286,6 +286,48 @@ test "if a service goes down before the reread, the plan is still told" {
   })
 }
 
+test "a plan that's unusable at a reread leaves the last one, without positions" {
+  newer = demo_plan(revision: 8)
+  flawed: List<(Text, Text)> = [
+    (plan_json([], revision: 8, train: 545), "has no call for train 545"),
+    (changed(newer, "reverses", "reverse"), `reverse"`),
+    (changed(newer, "Assen", "e".repeat(201)), "200 bytes"),
+    (demo_out_of_order(revision: 8), "can't reread the plan: train 545 leaves"),
+  ]
+  (planned, reason) = flawed[each(0..flawed.size)]
+  with_services(() => {
+    Peers.will_reply([:body(demo_plan()), :body(planned)], [:body(demo_composition(revision: 8))])
+    run = run_command("545 Gouda")
+    expect lacks_positions(run) and run.stderr.contains(reason)
+    expect run.stdout.ends_with("""
+      Train 545 reverses at Utrecht Centraal.
+      The train divides at Zwolle.
+
+      To                   Time   Advice
+      Utrecht Centraal     10:49  the train doesn't divide on the way
+      Amersfoort Centraal  11:04  the train doesn't divide on the way
+      Zwolle               11:45  the train doesn't divide on the way
+      Meppel               12:01  ask which part goes there: the train divides at Zwolle
+      Leeuwarden           12:46  ask which part goes there: the train divides at Zwolle
+      Assen                12:25  ask which part goes there: the train divides at Zwolle
+      Groningen            12:42  ask which part goes there: the train divides at Zwolle
+
+      """)
+  })
+}
+
+test "a composition that's unusable at a reread isn't used" {
+  flawed: List<(Text, Text)> = [
+    (with_field(demo_composition(), `"Closed": true`, `"number": 1,`), "Closed"),
+    (demo_with_sizes(497, 4), "500 carriages"),
+  ]
+  (composed, reason) = flawed[each(0..flawed.size)]
+  with_services(() => {
+    Peers.will_reply([:body(demo_plan())], [:body(demo_composition(revision: 6)), :body(composed)])
+    expect lacks_composition(run_command("545 Gouda"), reason)
+  })
+}
+
 test "a plan that's withdrawn before the reread isn't told" {
   with_services(() => {
     Peers.will_reply([:revision(7), :status(404)], [:revision(8)])
@@ -460,16 +502,6 @@ test "a plan without my train isn't used" {
   })
 }
 
-test "a plan without my train at a reread leaves the last one, without positions" {
-  empty = plan_json([], revision: 8, train: 545)
-  ahead = demo_composition(revision: 8)
-  with_services(() => {
-    Peers.will_reply([:body(demo_plan()), :body(empty)], [:body(ahead)])
-    run = run_command("545 Gouda")
-    expect lacks_positions(run) and run.stderr.contains("has no call for train 545")
-  })
-}
-
 test "a plan with a misspelt field isn't used" {
   with_services(() => {
     expect lacks_plan(ask("545 Gouda", changed(demo_plan(), "reverses", "reverse")), `reverse"`)
@@ -498,26 +530,6 @@ test "a composition with an unknown field at any depth isn't used" {
   composed = with_field(demo_composition(), `"Closed": true`, beside)
   with_services(() => {
     expect lacks_composition(ask("545 Gouda", composed: composed), "Closed")
-  })
-}
-
-test "a composition with an unknown field isn't used at a reread" {
-  behind = demo_composition(revision: 6)
-  misspelt = with_field(demo_composition(), `"Closed": true`, `"number": 1,`)
-  with_services(() => {
-    Peers.will_reply([:body(demo_plan())], [:body(behind), :body(misspelt)])
-    expect lacks_composition(run_command("545 Gouda"), "Closed")
-  })
-}
-
-test "a plan with an unknown field at a reread leaves the last one, without positions" {
-  behind = demo_plan(revision: 6)
-  misspelt = changed(demo_plan(), "reverses", "reverse")
-  with_services(() => {
-    Peers.will_reply([:body(behind), :body(misspelt)], [:body(demo_composition())])
-    run = run_command("545 Gouda")
-    expect lacks_positions(run) and run.stdout.contains("Train 545 reverses at Utrecht")
-    expect run.stderr.contains(`reverse"`)
   })
 }
 
@@ -598,21 +610,6 @@ test "a station's name may have 200 bytes, and is printed whole" {
     run = ask("545 Gouda", changed(demo_plan(), "Assen", name))
     expect run.exit_code == 0 and run.stdout.contains("\n{name}  12:25  B ")
     expect lacks_plan(ask("545 Gouda", changed(demo_plan(), "Assen", name + "e")), "200 bytes")
-  })
-}
-
-test "an answer that's beyond a limit isn't used at a reread" {
-  with_services(() => {
-    old_plan = demo_plan(revision: 6)
-    long_name = changed(demo_plan(), "Assen", "e".repeat(201))
-    Peers.will_reply([:body(old_plan), :body(long_name)], [:body(demo_composition())])
-    run = run_command("545 Gouda")
-    expect lacks_positions(run) and run.stdout.contains("Assen")
-    expect run.stderr.contains("200 bytes")
-
-    old_composition = demo_composition(revision: 6)
-    Peers.will_reply([:body(demo_plan())], [:body(old_composition), :body(demo_with_sizes(497, 4))])
-    expect lacks_composition(run_command("545 Gouda"), "500 carriages")
   })
 }
 
@@ -1043,19 +1040,6 @@ test "a departure must arrive 0 to 12 hours later, counting forward through midn
       run = ask("1 A", plan_json(calls), composition_json([[unit(41, 2)]]))
       expect run.exit_code == exit_code and run.stdout.is_empty() == (exit_code == 3)
     }
-  })
-}
-
-test "a plan that's out of order at a reread leaves the last one, without positions" {
-  ahead = demo_composition(revision: 8)
-  with_services(() => {
-    Peers.will_reply([:body(demo_plan()), :body(demo_out_of_order(8))], [:body(ahead)])
-    run = run_command("545 Gouda")
-    expect lacks_positions(run) and run.stderr.contains("can't reread the plan: train 545 leaves")
-    expect run.stdout.contains("""
-      Utrecht Centraal     10:49  the train doesn't divide on the way
-      Amersfoort Centraal  11:04  the train doesn't divide on the way
-      """)
   })
 }
 
