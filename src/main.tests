@@ -1,65 +1,25 @@
 // These tests run the real main against two fake services, on a simulated network and clock.
 import json
 import server/scenarios {
-  Behavior, CommandResult, FakeResponse, PeerRequest, Peers, checkpoint, peer_address, run_command,
-  set_peer, set_peer_behavior,
+  Behavior, CommandResult, Peers, checkpoint, peer_address, run_command, set_peer,
+  set_peer_behavior,
 }
 import ./model
 import ./plan { Call }
 import ./platform { Platform }
 import ./samples { composition_json, northbound, part, plan_json, unit, whole }
+import ./scenes/demo {
+  changed, demo_composition, demo_out_of_order, demo_plan, demo_standing, demo_with_closed,
+  demo_with_sizes, with_field,
+}
+import ./scenes/fakes { FakeServices, Reply, ask, northbound_composition, northbound_plan }
+import ./scenes/outcomes {
+  advice_in, has_positions, lacks_composition, lacks_plan, lacks_positions, refused,
+}
 import ./train
 
 with scenarios
-
-// ## The fake services
-
-// What a service answers to one read. A revision is that of the northbound train.
-type Reply = revision(Int) | status(Int) | body(Text)
-
-// Each service gives its replies in turn, and then keeps giving the last.
-shared type FakeServices {
-  plans: List<Reply> = [:revision(7)],
-  compositions: List<Reply> = [:revision(7)],
-}
-
-FakeServices is Peers {
-  fn respond(edit self, request: PeerRequest) -> FakeResponse {
-    expect request.header("cache-control") == "no-cache"
-    match request.route {
-      ["GET", "plans", "1" | "99" | "545"] if request.peer == "planner" => {
-        next_reply(edit @plans, northbound_plan)
-      }
-      ["GET", "compositions", "1" | "99" | "545"] if request.peer == "depot" => {
-        next_reply(edit @compositions, northbound_composition)
-      }
-      else => FakeResponse { status: 404 }
-    }
-  }
-}
-
-fn next_reply(edit replies: List<Reply>, body_at: fn(Int) -> Text) -> FakeResponse {
-  reply = if replies.size > 1 { replies.remove(0) } else { replies[0] }
-  match reply {
-    :revision(revision) => FakeResponse { body: body_at(revision) }
-    :status(status) => FakeResponse { status }
-    :body(body) => FakeResponse { body }
-  }
-}
-
-fn FakeServices.will_reply(edit self, plans: [Reply], compositions: [Reply]) {
-  @plans = plans
-  @compositions = compositions
-}
-
-with Peers = FakeServices {}
-
-fn northbound_plan(revision: Int) -> Text { plan_json(northbound(), revision) }
-
-// Each revision has other units, so the advice shows which one it came from.
-fn northbound_composition(revision: Int) -> Text {
-  composition_json([[unit(u32(400 + revision), 2)], [unit(u32(500 + revision), 4)]], revision)
-}
+with Peers = FakeServices()
 
 fn with_services(scene: fn()) {
   variables: [Str] = [
@@ -68,49 +28,6 @@ fn with_services(scene: fn()) {
   ]
   scenarios.run(main, autostart: false, settings: variables, scene)
 }
-
-// Runs the command against services that give these answers at every read. With none for the
-// composition, that service doesn't know the train.
-fn ask(
-  question: Str,
-  planned: Str = demo_plan(),
-  composed: Str? = demo_composition(),
-) -> CommandResult {
-  Peers.will_reply(
-    [:body(planned)],
-    [if composed is some(body) { :body(body) } else { :status(404) }],
-  )
-  run_command(question)
-}
-
-// What was printed by a run that has to have given positions, with no complaint.
-fn advice_in(run: CommandResult) -> Text {
-  expect run.exit_code == 0 and run.stderr == ""
-  run.stdout
-}
-
-fn has_positions(run: CommandResult, revision: Int) -> Bool {
-  run.exit_code == 0
-    and run.stdout.contains("Leeuwarden  10:00  B C    unit {500 + revision}\n")
-    and run.stdout.contains("Groningen   10:00  A      unit {400 + revision}\n")
-}
-
-fn lacks_positions(run: CommandResult) -> Bool {
-  // A unit might be named by its number alone. Each of the northbound train's and the demo's, such
-  // as 407, 507, 4011 and 4240, has one of these in it, and none of their times or trains does.
-  unit_digits: List<Str> = ["40", "50"]
-  headings: List<Str> = ["Zone", "Carriage", "Unit"]
-  run.exit_code == 4
-    and run.stdout.contains("No positions are given")
-    and run.stdout.contains("Groningen")
-    and not (headings + unit_digits).any(word => run.stdout.contains(word))
-}
-
-fn refused(exit_code: u8, message: Str) -> CommandResult {
-  CommandResult { exit_code, stderr: "which-carriage: {message}\n" }
-}
-
-// ## Tests
 
 test "when the services agree, each is asked once" {
   with_services(() => {
@@ -457,41 +374,6 @@ test "whatever the network does, positions only come from the revision that both
   })
 }
 
-// ## The demo, with one thing changed
-
-const plan_file: Str = embed "../demo/plans/545"
-const composition_file: Str = embed "../demo/compositions/545"
-
-fn demo_plan(revision: Int = 7) -> Text { at_revision(plan_file, revision) }
-
-fn demo_composition(revision: Int = 7) -> Text { at_revision(composition_file, revision) }
-
-fn at_revision(answer: Str, revision: Int) -> Text {
-  changed(answer, `"revision": 7`, "\"revision\": {revision}")
-}
-
-// Replaces the first `before`, which has to be there.
-fn changed(answer: Str, before: Str, after: Str) -> Text {
-  (head, some(tail)) = answer.cut_text(before) else panic("the answer has no {before}")
-  "{head}{after}{tail}"
-}
-
-fn with_field(answer: Str, field: Str, beside: Str) -> Text {
-  changed(answer, beside, "{field}, {beside}")
-}
-
-fn lacks_plan(run: CommandResult, reason: Str) -> Bool {
-  run.exit_code == 3 and run.stdout == "" and run.stderr.contains(reason)
-}
-
-fn lacks_composition(run: CommandResult, reason: Str) -> Bool {
-  lacks_positions(run)
-    and run.stdout.contains(
-      "No positions are given, because the train's composition isn't available."
-    )
-    and run.stderr.contains(reason)
-}
-
 test "a plan without my train isn't used" {
   empty = plan_json([], train: 545)
   (planned, composed) =
@@ -552,16 +434,6 @@ test "a plan isn't used if a train stands for anything but 0 to 86,400 whole sec
 const warned_off_4011 = "Unit 4011 runs as far as Groningen, but don't board it for that stop.\n"
   + "Unit 4240 runs as far as Leeuwarden.\n"
 
-// Closes the first carriages of unit 4011.
-fn demo_with_closed(count: Int) -> Text {
-  var composed = demo_composition()
-  for number in 1..=count {
-    composed = with_field(composed, `"closed": true`, "\"number\": {number},")
-  }
-
-  composed
-}
-
 test "a unit that stops past the platform at its last stop comes with a warning" {
   planned = changed(demo_plan(), `"12:42", "front_cm": 1000`, `"12:42", "front_cm": 19000`)
   with_services(() => {
@@ -584,18 +456,6 @@ test "a closed unit comes with a warning, unless one carriage is open" {
   })
 }
 
-// Gives units 4011 and 4240, which have 3 and 4 carriages, more at the front.
-fn demo_with_sizes(first: Size, second: Size) -> Text {
-  var composed = demo_composition()
-  for (number, extra) in [(4011, first - 3), (4240, second - 4)] {
-    start = "{number}, \"carriages\": ["
-    added = List.filled_by(extra, at => "\{\"number\": {at + 5}, \"length_cm\": 2700},")
-    composed = changed(composed, start, start + added.join(""))
-  }
-
-  composed
-}
-
 test "a composition may have 500 carriages in all, and a closed one counts" {
   one_closed = with_field(demo_with_sizes(250, 251), `"closed": true`, `"number": 4,`)
   with_services(() => {
@@ -614,13 +474,6 @@ test "a station's name may have 200 bytes, and is printed whole" {
 }
 
 // ## Routes
-
-// With none at Zwolle, the field is left out.
-fn demo_standing(gouda: Int, zwolle: Int?) -> Text {
-  at_zwolle = if zwolle is some(seconds) { "\"stands_s\": {seconds}," } else { "" }
-  planned = changed(demo_plan(), `"stands_s": 300,`, at_zwolle)
-  changed(planned, `"stands_s": 180`, "\"stands_s\": {gouda}")
-}
 
 const rotterdam_without_routes = """
   Train 545 at Rotterdam Centraal, 10:05, platform 14
@@ -1002,13 +855,6 @@ test "advice without positions is whole, even if I name my stop" {
 }
 
 // ## Times
-
-// The demo's plan, with Amersfoort 11:04 listed before Utrecht 10:49.
-fn demo_out_of_order(revision: Int = 7) -> Text {
-  var listing = json.decode<plan.Listing>(demo_plan(revision))
-  listing.calls.swap(3, 4)
-  json.encode(listing)
-}
 
 test "a plan whose calls are out of order isn't used, wherever I board" {
   with_services(() => {
