@@ -2,8 +2,9 @@
 import json
 import ./composition { Composition, ListedCarriage, ListedTrain, ListedUnit }
 import ./journey { Journey }
-import ./plan { Arrival, Call, Departure, Listing, Plan }
+import ./plan { Arrival, Call, Departure, Listing, Plan, Time }
 import ./platform { Platform, Zone }
+import ./train { Centimetres }
 
 // A 200 m platform with the zones A to D, of 50 m each.
 pub fn long_platform() -> Platform {
@@ -26,6 +27,12 @@ pub fn call(name: Str, arrives: [u32], departs: [Departure]) -> Call {
     arrives: arrives.map(train => Arrival { train }),
     departs,
   }
+}
+
+// Train 1 calls here and goes on, at a platform with no zones.
+pub fn plain_call(name: Str, time: Time, length: Centimetres) -> Call {
+  platform = Platform { name: "1", length }
+  Call { ..call(name, [1], [whole(1)]), time, platform }
 }
 
 pub fn whole(train: u32) -> Departure { Departure { train, units: none } }
