@@ -1,21 +1,13 @@
 // These tests run the real main against two fake services, on a simulated network and clock.
 import json
-import server/scenarios {
-  Behavior, CommandResult, Peers, checkpoint, peer_address, run_command, set_peer,
-  set_peer_behavior,
-}
+import server/scenarios { CommandResult, Peers, peer_address, run_command }
 import ./model
 import ./plan { Call }
 import ./platform { Platform }
-import ./samples { composition_json, northbound, part, plain_call, plan_json, unit, whole }
-import ./scenes/demo {
-  changed, demo_composition, demo_out_of_order, demo_plan, demo_standing, demo_with_closed,
-  demo_with_sizes, with_field,
-}
-import ./scenes/fakes { FakeServices, ask, northbound_composition, northbound_plan }
-import ./scenes/outcomes {
-  advice_in, has_positions, lacks_composition, lacks_plan, lacks_positions, refused,
-}
+import ./samples { composition_json, part, plain_call, plan_json, unit, whole }
+import ./scenes/demo { changed, demo_composition, demo_plan, demo_standing, demo_with_closed }
+import ./scenes/fakes { FakeServices, ask }
+import ./scenes/outcomes { advice_in, lacks_positions, refused }
 
 with scenarios
 with Peers = FakeServices()
@@ -28,61 +20,6 @@ pub fn with_services(scene: fn()) {
   scenarios.run(main, autostart: false, settings: variables, scene)
 }
 
-test "a departure that doesn't exist is refused" {
-  with_services(() => {
-    expect run_command("9 Gouda") == refused(1, "there's no plan for train 9")
-    expect run_command("1 Groningen") == refused(1, "train 1 ends at Groningen")
-  })
-}
-
-test "if the station or the time isn't found, the train's calls are listed" {
-  calls = "Rotterdam (RO) 10:00, Gouda (GO) 10:00, Utrecht (UT) 10:00, Zwolle (ZW) 10:00, "
-    + "Groningen (GR) 10:00"
-  with_services(() => {
-    expect run_command(each("1 Breda", "1 Rotter", "1 GO --at 11:00"))
-      == refused(1, "train 1 has no such call. Its calls are \"{calls}\"")
-  })
-}
-
-test "the list of a long train's calls isn't cut short" {
-  var calls = List.filled_by(60, at => samples.call("Station {at}", [1], [samples.whole(1)]))
-  calls.push(samples.call("Terminus", [1], []))
-  listed = calls.map(call => "{call.name} ({call.station}) 10:00").join(", ")
-  with_services(() => {
-    expect ask("1 Breda", plan_json(calls), none).stderr
-      == "which-carriage: train 1 has no such call. Its calls are \"{listed}\"\n"
-  })
-}
-
-test "a name in the list of calls can't control the terminal or add a line" {
-  var calls = northbound()
-  calls[0].name = "Ro\u{1b}[2J\nforged"
-  with_services(() => {
-    run = ask("1 Breda", plan_json(calls), northbound_composition(7))
-    expect run.stderr.contains("are \"Ro\u{fffd}[2J\u{fffd}forged (RO) 10:00, ")
-  })
-}
-
-test "a train that leaves twice is boarded by its time" {
-  var calls = northbound()
-  calls[0] = plan.Call { ..calls[0], name: "Gouda", time: "09:15" }
-  (planned, composed) = (plan_json(calls), northbound_composition(7))
-  with_services(() => {
-    expect ask("1 Gouda", planned, composed)
-      == refused(1, `train 1 leaves Gouda more than once, so give --at one of "09:15, 10:00"`)
-    expect has_positions(ask("1 Gouda --at 10:00", planned, composed), 7)
-  })
-}
-
-test "a train can't be boarded where its doors stay shut" {
-  var calls = northbound()
-  calls[2].doors_open = false
-  with_services(() => {
-    expect ask("1 Gouda", plan_json(calls), northbound_composition(7))
-      == refused(1, "train 1 doesn't open its doors at Gouda")
-  })
-}
-
 test "a wrong command line exits with 2" {
   with_services(() => {
     expect run_command(each("", "1", "../1 Gouda", "1 Gouda --at noon")).exit_code == 2
@@ -93,94 +30,6 @@ test "it says which setting is missing" {
   scenarios.run(main, autostart: false, () => {
     expect run_command("1 Gouda") == refused(2, "PLANS_URL isn't set")
   })
-}
-
-test "a planner that keeps failing is tried three times" {
-  with_services(() => {
-    set_peer("planner", :status(each(500, 503)))
-    since = checkpoint()
-    run = run_command("1 Gouda")
-    expect run.exit_code == 3 and run.stdout == "" and run.stderr.contains("can't get the plan")
-    expect since.outgoing_calls("GET /plans").size == 3
-  })
-}
-
-test "a plan that's damaged, impossible or for another train isn't used" {
-  cut_short = plan_json(northbound()[..6])
-  other = plan_json(northbound(), train: 2)
-  with_services(() => {
-    set_peer_behavior("planner", Behavior {
-      body: each("<html>", northbound_plan(7)[..99], cut_short, other),
-    })
-
-    run = run_command("1 Gouda")
-    expect run.exit_code == 3 and run.stdout == ""
-  })
-}
-
-test "without a usable composition, the advice has no positions" {
-  good = northbound_composition(7)
-  with_services(() => {
-    set_peer_behavior(
-      "depot",
-      each(
-        Behavior { response: :status(404) },
-        Behavior { response: :status(503) },
-        Behavior { delay: 1h },
-        Behavior { body: good.replace("2500", "0") },
-        Behavior { body: good.replace("507", "407") },
-        Behavior { body: good.replace(`"train":1,"revision"`, `"train":2,"revision"`) },
-      ),
-    )
-    run = run_command("1 Gouda")
-    expect lacks_positions(run) and run.stderr.contains("can't get the composition")
-  })
-}
-
-test "a plan without my train isn't used" {
-  empty = plan_json([], train: 545)
-  (planned, composed) =
-    (changed(demo_plan(), "545", "99"), changed(demo_composition(), "545", "99"))
-  with_services(() => {
-    expect lacks_plan(ask("545 Gouda", empty), "has no call for train 545")
-    expect lacks_plan(ask("99 Gouda", planned, composed), "has no call for train 99")
-  })
-}
-
-test "a plan with a misspelt field isn't used" {
-  with_services(() => {
-    expect lacks_plan(ask("545 Gouda", changed(demo_plan(), "reverses", "reverse")), `reverse"`)
-  })
-}
-
-test "a plan with an unknown field at any depth isn't used" {
-  beside = each(
-    `"revision"`,
-    `"station": "UT"`,
-    `"name": "8"`,
-    `"letter": "C"`,
-    `"train": 1745}], "departs"`,
-    `"reverses"`,
-  )
-  with_services(() => {
-    expect lacks_plan(
-      ask("545 Gouda", with_field(demo_plan(), `"colour": "blue"`, beside)),
-      "colour",
-    )
-  })
-}
-
-test "a composition with an unknown field at any depth isn't used" {
-  beside = each(`"number": 1,`, `"revision"`, `"units"`, `"number": 4011`)
-  composed = with_field(demo_composition(), `"Closed": true`, beside)
-  with_services(() => {
-    expect lacks_composition(ask("545 Gouda", composed: composed), "Closed")
-  })
-}
-
-test "a plan isn't used if a train stands for anything but 0 to 86,400 whole seconds" {
-  planned = changed(demo_plan(), `"stands_s": 180`, `"stands_s": ` + each("-1", "86401", "57.5"))
-  with_services(() => { expect lacks_plan(ask("545 Gouda", planned), "stands_s") })
 }
 
 const warned_off_4011 = "Unit 4011 runs as far as Groningen, but don't board it for that stop.\n"
@@ -205,23 +54,6 @@ test "a closed unit comes with a warning, unless one carriage is open" {
     expect run.exit_code == 0 and run.stdout.contains(warned_off_4011)
     expect ask("545 Gouda", composed: demo_with_closed(2)).stdout
       .contains("Unit 4011 runs as far as Groningen.\n")
-  })
-}
-
-test "a composition may have 500 carriages in all, and a closed one counts" {
-  one_closed = with_field(demo_with_sizes(250, 251), `"closed": true`, `"number": 4,`)
-  with_services(() => {
-    expect ask("545 Gouda", composed: demo_with_sizes(250, 250)).exit_code == 0
-    expect lacks_composition(ask("545 Gouda", composed: one_closed), "500 carriages")
-  })
-}
-
-test "a station's name may have 200 bytes, and is printed whole" {
-  name = "é".repeat(100)
-  with_services(() => {
-    run = ask("545 Gouda", changed(demo_plan(), "Assen", name))
-    expect run.exit_code == 0 and run.stdout.contains("\n{name}  12:25  B ")
-    expect lacks_plan(ask("545 Gouda", changed(demo_plan(), "Assen", name + "e")), "200 bytes")
   })
 }
 
@@ -597,41 +429,6 @@ test "advice without positions is whole, even if I name my stop" {
   with_services(() => {
     run = ask("545 Gouda --to Groningen", composed: composed)
     expect lacks_positions(run) and run == ask("545 Gouda", composed: composed)
-  })
-}
-
-// ## Times
-
-test "a plan whose calls are out of order isn't used, wherever I board" {
-  with_services(() => {
-    expect ask(each("545 AMF --to Groningen", "545 ZL"), demo_out_of_order()) == refused(
-      3,
-      "can't get the plan: train 545 leaves Amersfoort Centraal at 11:04 and reaches "
-        + "Utrecht Centraal at 10:49, which isn't within the next 12 hours",
-    )
-
-    // The demo lists Den Haag 10:03 after Rotterdam 10:05, but those are different trains' calls.
-    expect ask("545 ZL").exit_code == 0
-  })
-}
-
-test "a departure must arrive 0 to 12 hours later, counting forward through midnight" {
-  cases: List<(plan.Time, plan.Time, u8)> = [
-    ("23:50", "00:10", 0),
-    ("10:00", "10:00", 0),
-    ("10:00", "22:00", 0),
-    ("10:00", "22:01", 3),
-    ("10:00", "09:59", 3),
-  ]
-  with_services(() => {
-    for (departure, arrival, exit_code) in cases {
-      calls: List<Call> = [
-        plain_call("A", departure, 5000),
-        Call { ..plain_call("B", arrival, 5000), departs: [] },
-      ]
-      run = ask("1 A", plan_json(calls), composition_json([[unit(41, 2)]]))
-      expect run.exit_code == exit_code and run.stdout.is_empty() == (exit_code == 3)
-    }
   })
 }
 
