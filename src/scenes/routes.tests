@@ -2,7 +2,6 @@
 import server/scenarios { CommandResult, Peers }
 import ../main { with_services }
 import ../plan { Call }
-import ../platform { Platform }
 import ../samples { composition_json, part, plain_call, plan_json, unit }
 import ./demo { changed, demo_plan, demo_standing }
 import ./fakes { FakeServices, ask }
