@@ -2,13 +2,14 @@
 import json
 import server/scenarios { CommandResult, Peers }
 import ../main { with_services }
+import ../composition { ListedUnit }
 import ../model
 import ../plan { Call }
-import ../platform { Platform }
+import ../platform { Platform, Zone }
 import ../samples { composition_json, plain_call, plan_json, unit }
-import ./demo { demo_composition, demo_plan }
+import ./demo { changed, demo_composition, demo_plan }
 import ./fakes { FakeServices, ask }
-import ./outcomes { refused }
+import ./outcomes { advice_in, refused }
 
 with scenarios
 with Peers = FakeServices()
@@ -46,8 +47,47 @@ test "on a platform with no zones, I'm told what to board for my stop" {
   })
 }
 
+test "zones that are null count as none" {
+  var listing = json.decode<plan.Listing>(demo_plan())
+  listing.calls[2].platform.zones = []
+  planned = changed(json.encode(listing), `"zones":[]`, `"zones":null`)
+  with_services(() => {
+    expect ask("545 Gouda --to gn", planned) == at_gouda("For Groningen 12:42, board unit 4011.")
+  })
+}
+
+// Zone A is the start of A's platform, and zone B is the rest.
+fn answer_from_a(meet: u32, length: u32, length_at_b: u32, only: ListedUnit) -> Text {
+  var here = plain_call("A", "10:00", length)
+  here.platform.zones = [
+    Zone { letter: "A", from: 0, to: meet },
+    Zone { letter: "B", from: meet, to: length },
+  ]
+  planned = plan_json([here, Call { ..plain_call("B", "10:10", length_at_b), departs: [] }])
+  advice_in(ask("1 A --to B", planned, composition_json([[only]]))).lines()[2]
+}
+
+test "a shared zone and a short platform are both warned of" {
+  with_services(() => {
+    expect answer_from_a(meet: 5000, length: 10_000, length_at_b: 2500, only: unit(41, 4))
+      == "For B 10:10, stand in zone A, but a wrong carriage stops there too, "
+        + "so board only unit 41 carriage 1 (short platform)."
+  })
+}
+
+test "a carriage whose middle is just where two zones meet is in the second" {
+  (meet, carriage_length, letter) =
+    each((1250, 2499, "A"), (1250, 2500, "B"), (1250, 2501, "B"), (1251, 2501, "A"))
+  var only = unit(41, 1)
+  only.carriages[0].length = u32(carriage_length)
+  with_services(() => {
+    expect answer_from_a(u32(meet), length: 5000, length_at_b: 5000, only: only)
+      == "For B 10:10, stand in zone {letter}."
+  })
+}
+
 test "each call at the station that I name is answered" {
-  zones: List<platform.Zone> = samples.long_platform().zones[..2]
+  zones: List<Zone> = samples.long_platform().zones[..2]
   base = Call {
     ..plain_call("A", "10:00", 10_000),
     platform: Platform { name: "1", length: 10_000, zones },
@@ -137,6 +177,7 @@ test "my spelling of a stop can't control the terminal or add a line" {
   with_services(() => {
     run = ask("545 Gouda --to 'Pa\u{1b}[2J\nforged'")
     expect run.exit_code == 1 and run.stderr.lines().size == 1 and not run.stderr.contains("\u{1b}")
+    expect run == no_stop("Gouda", `Pa\x1b[2J\x0aforged`, after_gouda)
   })
 }
 

@@ -6,7 +6,7 @@ import ../samples { composition_json, northbound, plan_json, unit }
 import ./demo {
   changed, demo_composition, demo_out_of_order, demo_plan, demo_with_sizes, with_field,
 }
-import ./fakes { FakeServices, Reply, ask }
+import ./fakes { FakeServices, Reply }
 import ./outcomes { has_positions, lacks_composition, lacks_positions, refused }
 
 with scenarios
@@ -171,6 +171,22 @@ test "a refusal from a disputed plan says that the plan may be out of date" {
       exit_code: 1,
       stderr: "which-carriage: train 1 ends at Groningen\n"
         + "which-carriage: that may be out of date, because the plan and the composition disagree\n",
+    }
+  })
+}
+
+test "a refusal from a plan that can't be reread says that too" {
+  empty = plan_json([], revision: 8, train: 545)
+  with_services(() => {
+    Peers.will_reply([:body(demo_plan()), :body(empty)], [:body(demo_composition(revision: 8))])
+    expect run_command("545 gn") == CommandResult {
+      exit_code: 1,
+      stderr: """
+        which-carriage: can't reread the plan: the answer has no call for train 545
+        which-carriage: train 545 ends at gn
+        which-carriage: that may be out of date, because the plan and the composition disagree
+
+        """,
     }
   })
 }

@@ -209,3 +209,24 @@ test "with no carriage and no route to my stop, I'm told not to board, and why" 
       == at_rotterdam("For Leeuwarden 12:46, don't board: no carriage from here goes there.")
   })
 }
+
+test "a walk names the step or the stop that it comes before" {
+  calls: List<Call> = [
+    plain_call("A", "10:00", 2500),
+    Call { ..plain_call("M", "10:10", 5000), front: -2500, stands: 55 },
+    Call { ..plain_call("B", "10:20", 2500), front: -7500, departs: [] },
+  ]
+  composed = composition_json([[unit(41, 2), unit(42, 2)]])
+  with_services(() => {
+    expect advice_in(ask("1 A --to B", plan_json(calls), composed)) == """
+      Train 1 at A, 10:00, platform 1
+
+      For B 10:20:
+        Board unit 41 carriage 1.
+        Before M 10:10, walk through to carriage 2.
+        At M 10:10, step out and board unit 42 carriage 1.
+        Before B 10:20, walk through to carriage 2.
+
+      """
+  })
+}

@@ -7,7 +7,7 @@ import ./demo {
   changed, demo_composition, demo_out_of_order, demo_plan, demo_with_sizes, with_field,
 }
 import ./fakes { FakeServices, ask, northbound_composition, northbound_plan }
-import ./outcomes { lacks_composition, lacks_plan, lacks_positions, refused }
+import ./outcomes { advice_in, lacks_composition, lacks_plan, lacks_positions, refused }
 
 with scenarios
 with Peers = FakeServices()
@@ -102,7 +102,35 @@ test "a plan isn't used if a train stands for anything but 0 to 86,400 whole sec
   with_services(() => { expect lacks_plan(ask("545 Gouda", planned), "stands_s") })
 }
 
+test "a plan isn't used if a zone's letter isn't a capital" {
+  (head, some(den_haag)) = demo_plan().cut_text("GVC") else panic("the demo calls at Den Haag")
+  planned = "{head}GVC" + changed(den_haag, `"letter": "A"`, `"letter": "a"`)
+  with_services(() => {
+    expect lacks_plan(ask("545 Gouda", planned), "capital letter")
+  })
+}
+
+test "a field that's true or false can't be null" {
+  reverses = changed(demo_plan(), `"reverses": true`, `"reverses": null`)
+  doors_open = with_field(demo_plan(), `"doors_open": null`, `"station": "GD"`)
+  closed = with_field(demo_composition(), `"closed": null`, `"number": 1,`)
+  with_services(() => {
+    expect lacks_plan(ask("545 Gouda", reverses), "reverses")
+    expect lacks_plan(ask("545 Gouda", doors_open), "doors_open")
+    expect lacks_composition(ask("545 Gouda", composed: closed), "closed")
+  })
+}
+
 // ## Limits
+
+test "a unit's number may be 4,294,967,295, and no more" {
+  with_services(() => {
+    highest = ask("545 Gouda", composed: changed(demo_composition(), "4011", "4294967295"))
+    expect advice_in(highest).contains("Unit 4294967295 runs as far as Groningen.\n")
+    beyond = ask("545 Gouda", composed: changed(demo_composition(), "4011", "4294967296"))
+    expect lacks_composition(beyond, "4294967295")
+  })
+}
 
 test "a composition may have 500 carriages in all, and a closed one counts" {
   one_closed = with_field(demo_with_sizes(250, 251), `"closed": true`, `"number": 4,`)
@@ -136,22 +164,38 @@ test "a plan whose calls are out of order isn't used, wherever I board" {
   })
 }
 
+// The times go into the JSON as text, so that they needn't be valid.
+fn a_to_b(departure: Str, arrival: Str) -> Text {
+  planned = plan_json([
+    plain_call("A", "01:01", 5000),
+    Call { ..plain_call("B", "02:02", 5000), departs: [] },
+  ])
+  changed(changed(planned, "02:02", arrival), "01:01", departure)
+}
+
 test "a departure must arrive 0 to 12 hours later, counting forward through midnight" {
-  cases: List<(plan.Time, plan.Time, u8)> = [
+  size = each(1, 2)
+  cases: List<(Text, Text, u8)> = [
     ("23:50", "00:10", 0),
     ("10:00", "10:00", 0),
     ("10:00", "22:00", 0),
+    ("23:59", "11:59", 0),
     ("10:00", "22:01", 3),
+    ("23:59", "12:00", 3),
     ("10:00", "09:59", 3),
   ]
   with_services(() => {
     for (departure, arrival, exit_code) in cases {
-      calls: List<Call> = [
-        plain_call("A", departure, 5000),
-        Call { ..plain_call("B", arrival, 5000), departs: [] },
-      ]
-      run = ask("1 A", plan_json(calls), composition_json([[unit(41, 2)]]))
+      run = ask("1 A", a_to_b(departure, arrival), composition_json([[unit(41, size)]]))
       expect run.exit_code == exit_code and run.stdout.is_empty() == (exit_code == 3)
     }
+  })
+}
+
+test "a plan isn't used if a time isn't HH:MM on the 24-hour clock" {
+  planned = each(a_to_b("10:00", "24:00"), a_to_b("9:45", "10:00"))
+  with_services(() => {
+    run = ask("1 A", planned, composition_json([[unit(41, 1)]]))
+    expect lacks_plan(run, "must be a time such as 09:45")
   })
 }
