@@ -183,3 +183,49 @@ pub fn Journey.spots(self, stop: Size) -> List<Spot> {
   call = @plan.stops[stop].call
   platform.lay(train.carriages(train.coupled(@stands[stop].arriving)), call.front, call.facing)
 }
+
+// How far each unit runs: the last place in `ends` where it's in the train and the doors open.
+pub fn last_stops(journey: Journey, ends: [Size]) -> Map<u32, Size> {
+  require ends.all(end => end < journey.stands.size)
+  claim every unit, at in result { at < ends.size and serves(journey, unit, ends[at]) }
+  claim every unit: u32 {
+    every at, end in ends {
+      if serves(journey, unit, end) { result.get(unit) is some(last) and at <= last }
+    }
+  }
+
+  var last = Map<u32, Size>()
+  for at, end in ends {
+    invariant every unit: u32 {
+      every done in 0..at {
+        if serves(journey, unit, ends[done]) { last.get(unit) is some(found) and done <= found }
+      }
+    }
+
+    if not journey.plan.stops[end].call.doors_open { continue }
+    spec before = last
+    spots = journey.spots(end)
+    for done, spot in spots {
+      invariant every unit: u32 {
+        last.get(unit)
+          == if any each in spots[..done] { each.carriage.id.unit == unit } {
+            at
+          } else {
+            before.get(unit)
+          }
+      }
+
+      last[spot.carriage.id.unit] = at
+    }
+  }
+
+  last
+}
+
+spec fn serves(journey: Journey, unit: u32, stop: Size) -> Bool {
+  stop < journey.stands.size
+    and journey.plan.stops[stop].call.doors_open
+    and any carriage in train.order(journey.stands[stop].arriving.flat_map(part => part)) {
+      carriage.id.unit == unit
+    }
+}

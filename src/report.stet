@@ -5,10 +5,9 @@ import ./advice { Obstacle, Standing }
 import ./choice { Pick, by_unit }
 import ./diagram
 import ./directions { directions, name_and_time }
-import ./journey { Disagreement, Journey }
+import ./journey { Disagreement, Journey, last_stops }
 import ./plan { Call, Plan }
 import ./row { Row, rows_for }
-import ./train { order }
 import ./trip { Splits }
 
 pub fn with_positions(journey: Journey, train: u32, start: Size) -> Text {
@@ -33,7 +32,7 @@ pub fn with_positions(journey: Journey, train: u32, start: Size) -> Text {
   paragraphs([
     lines([heading(plan.stops[start].call, train)]),
     diagram.draw(journey, start),
-    lines(unit_endings(journey, start, ends, rows) + changes(plan, start, ends)),
+    lines(unit_endings(journey, start, rows) + changes(plan, start, ends)),
     unicode.format_table(cells, []),
     lines(legend),
     route_blocks(plan, rows),
@@ -138,11 +137,11 @@ fn heading(call: Call, train: u32) -> Text {
   "Train {train} at {call.name}, {call.time}, platform {call.platform.name}"
 }
 
-// How far each unit goes, in the diagram's order. There's a row for each end.
-fn unit_endings(journey: Journey, start: Size, ends: [Size], rows: [Row]) -> List<Text> {
-  last = last_stops(journey, ends)
+// How far each unit goes, in the diagram's order.
+fn unit_endings(journey: Journey, start: Size, rows: [Row]) -> List<Text> {
+  last = last_stops(journey, rows.map(row => row.end))
   by_unit(journey.spots(start)).map((unit, _) => match last.get(unit) {
-    some(at) => "Unit {unit} runs as far as {journey.plan.stops[ends[at]].call.name}"
+    some(at) => "Unit {unit} runs as far as {journey.plan.stops[rows[at].end].call.name}"
       + warning(unit, rows[at])
     none => "Unit {unit} takes no passengers from here."
   })
@@ -156,52 +155,6 @@ fn warning(unit: u32, row: Row) -> Text {
   } else {
     ", but don't board it for that stop."
   }
-}
-
-// For each unit, its last place in `ends` where the doors open.
-fn last_stops(journey: Journey, ends: [Size]) -> Map<u32, Size> {
-  require ends.all(end => end < journey.stands.size)
-  claim every unit, at in result { at < ends.size and serves(journey, unit, ends[at]) }
-  claim every unit: u32 {
-    every at, end in ends {
-      if serves(journey, unit, end) { result.get(unit) is some(last) and at <= last }
-    }
-  }
-
-  var last = Map<u32, Size>()
-  for at, end in ends {
-    invariant every unit: u32 {
-      every done in 0..at {
-        if serves(journey, unit, ends[done]) { last.get(unit) is some(found) and done <= found }
-      }
-    }
-
-    if not journey.plan.stops[end].call.doors_open { continue }
-    spec before = last
-    spots = journey.spots(end)
-    for done, spot in spots {
-      invariant every unit: u32 {
-        last.get(unit)
-          == if any each in spots[..done] { each.carriage.id.unit == unit } {
-            at
-          } else {
-            before.get(unit)
-          }
-      }
-
-      last[spot.carriage.id.unit] = at
-    }
-  }
-
-  last
-}
-
-spec fn serves(journey: Journey, unit: u32, stop: Size) -> Bool {
-  stop < journey.stands.size
-    and journey.plan.stops[stop].call.doors_open
-    and any carriage in order(journey.stands[stop].arriving.flat_map(part => part)) {
-      carriage.id.unit == unit
-    }
 }
 
 // What happens to the train here and further on.
