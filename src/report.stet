@@ -1,12 +1,15 @@
 // The text that a passenger reads.
-import printf
 import unicode
-import ./advice { Obstacle, Standing }
-import ./choice { Pick, by_unit }
+import ./advice { Standing }
+import ./choice { by_unit }
 import ./diagram
-import ./directions { directions, name_and_time }
 import ./journey { Disagreement, Journey, last_stops }
-import ./plan { Call, Plan }
+import ./plan { Plan }
+import ./report/directions { route_blocks }
+import ./report/layout { lines, paragraphs }
+import ./report/words {
+  changes, heading, name_and_time, warns_of_short_platform, what_to_board, why_no_carriage,
+}
 import ./row { Row, rows_for }
 import ./trip { Splits }
 
@@ -41,13 +44,12 @@ pub fn with_positions(journey: Journey, train: u32, start: Size) -> Text {
 
 // The answers for these destinations alone.
 pub fn in_brief(journey: Journey, train: u32, start: Size, ends: [Size]) -> Text {
-  answers = rows_for(journey, start, ends).map(row => lines(answer(row, journey.plan)))
+  answers = rows_for(journey, start, ends).map(row => answer(row, journey.plan))
   paragraphs([lines([heading(journey.plan.stops[start].call, train)])] + answers)
 }
 
-fn answer(row: Row, plan: Plan) -> List<Text> {
-  opening = "For {name_and_time(plan.stops[row.end].call)}"
-  if row.route is some(route) { return ["{opening}:"] + directions(route, plan, row.end) }
+fn answer(row: Row, plan: Plan) -> Text {
+  if row.route is not none { return route_blocks(plan, [row]) }
 
   instruction = if row.choice is :no_carriage {
     "don't board: {why_no_carriage(row.obstacle)}"
@@ -64,7 +66,7 @@ fn answer(row: Row, plan: Plan) -> List<Text> {
     "stand in {zone_words(row.standing)}"
   }
 
-  ["{opening}, {instruction}."]
+  lines(["For {name_and_time(plan.stops[row.end].call)}, {instruction}."])
 }
 
 // This is never given the units, and names no carriage, zone or end of the train. With no
@@ -126,17 +128,6 @@ fn apology(disagreement: Disagreement?) -> List<Text> {
   ]
 }
 
-fn paragraphs(texts: [Text]) -> Text { texts.filter(text => not text.is_empty()).join("\n") }
-
-// The names in these come from another server, and mustn't be able to control the terminal.
-fn lines(sentences: [Text]) -> Text {
-  sentences.map(sentence => printf.replace_control_chars(sentence) + "\n").join("")
-}
-
-fn heading(call: Call, train: u32) -> Text {
-  "Train {train} at {call.name}, {call.time}, platform {call.platform.name}"
-}
-
 // How far each unit goes, in the diagram's order.
 fn unit_endings(journey: Journey, start: Size, rows: [Row]) -> List<Text> {
   last = last_stops(journey, rows.map(row => row.end))
@@ -157,41 +148,6 @@ fn warning(unit: u32, row: Row) -> Text {
   }
 }
 
-// What happens to the train here and further on.
-fn changes(plan: Plan, start: Size, ends: [Size]) -> List<Text> {
-  var sentences = List<Text>()
-  for stop in [start] + ends {
-    call = plan.stops[stop].call
-    place = if stop == start { "here" } else { "at {call.name}" }
-    if call.arrives.size > 1 {
-      trains = call.arrives.map(part => part.train).sorted().map(train => "{train}")
-      sentences.push("Trains {trains.join(" and ")} are coupled {place}.")
-    }
-
-    if call.departs.size > 1 { sentences.push("The train divides {place}.") }
-    for train in call.departs
-        .filter(part => part.reverses)
-        .filter_map(part => part.train)
-        .sorted() {
-      sentences.push("Train {train} reverses {place}.")
-    }
-  }
-
-  sentences
-}
-
-// Destinations whose directions read the same share a block.
-fn route_blocks(plan: Plan, rows: [Row]) -> Text {
-  var blocks = Map<Text, List<Text>>()
-  for row in rows {
-    route = row.route else continue
-    text = lines(directions(route, plan, row.end))
-    blocks.get_or_insert(text, []).push(name_and_time(plan.stops[row.end].call))
-  }
-
-  paragraphs(blocks.map((text, places) => lines(["For {places.join(", ")}:"]) + text))
-}
-
 fn zone_letters(standing: Standing) -> Text {
   if standing.zones.is_empty() { return "-" }
   standing.zones
@@ -206,32 +162,4 @@ fn zone_words(standing: Standing) -> Text {
   last = letters.size - 1
   if last == 0 { return "zone {letters[0]}" }
   "zone {letters[..last].join(", ")} or {letters[last]}"
-}
-
-fn what_to_board(row: Row) -> Text {
-  match row.choice {
-    :no_carriage if row.route is not none => "none without a move: see below"
-    :no_carriage => "none: {why_no_carriage(row.obstacle)}"
-    :any_carriage => "any carriage"
-    :only(picks) => picks.map(pick => pick_words(pick)).join("; ")
-      + if warns_of_short_platform(row) { " (short platform)" } else { "" }
-  }
-}
-
-fn warns_of_short_platform(row: Row) -> Bool {
-  row.choice is :only(_) and row.obstacle is some(:short_platform)
-}
-
-fn why_no_carriage(obstacle: Obstacle?) -> Str {
-  match obstacle {
-    some(:doors_shut) => "the doors stay shut there"
-    some(:out_of_reach) => "no carriage from here goes there"
-    some(:short_platform) | none => "no open carriage is beside both platforms"
-  }
-}
-
-fn pick_words(pick: Pick) -> Text {
-  numbers = pick.numbers else return "unit {pick.unit}"
-  noun = if numbers.size == 1 { "carriage" } else { "carriages" }
-  "unit {pick.unit} {noun} {numbers.map(number => "{number}").join(", ")}"
 }

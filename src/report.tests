@@ -1,6 +1,7 @@
 import ./composition { ListedUnit }
 import ./model { Parked, Railway, Script, Visit }
 import ./passenger { Action, needed_actions }
+import ./plan { Call }
 import ./platform { Platform }
 import ./samples { call, journey_of, northbound, one_hop, part, plan_of, unit, whole }
 

@@ -1,9 +1,25 @@
-// A route, put into words.
-import ./plan { Call, Plan }
-import ./route { Move, Route }
+// Routes, put into words.
+import ../plan { Call, Plan }
+import ../route { Move, Route }
+import ../row { Row }
+import ./layout { lines, paragraphs }
+import ./words { name_and_time }
+
+// A block for each route that these rows have. Destinations whose directions read the same share
+// one.
+pub fn route_blocks(plan: Plan, rows: [Row]) -> Text {
+  var blocks = Map<Text, List<Text>>()
+  for row in rows {
+    route = row.route else continue
+    text = lines(directions(route, plan, row.end))
+    blocks.get_or_insert(text, []).push(name_and_time(plan.stops[row.end].call))
+  }
+
+  paragraphs(blocks.map((text, places) => lines(["For {places.join(", ")}:"]) + text))
+}
 
 // There's a line for each move.
-pub fn directions(route: Route, plan: Plan, end: Size) -> List<Text> {
+fn directions(route: Route, plan: Plan, end: Size) -> List<Text> {
   var sentences = List<Text>()
   for at, move in route.moves {
     call = plan.stops[move.stop].call
@@ -19,8 +35,6 @@ pub fn directions(route: Route, plan: Plan, end: Size) -> List<Text> {
 
   sentences
 }
-
-pub fn name_and_time(call: Call) -> Text { "{call.name} {call.time}" }
 
 fn whereabouts(move: Move, call: Call) -> Text {
   carriage = "unit {move.to.carriage.id.unit} carriage {move.to.carriage.id.number}"
