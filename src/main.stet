@@ -9,6 +9,7 @@ import system
 import ./plan { Call, Plan, Time }
 import ./reading { Reading }
 import ./report
+import ./report/without_positions
 import ./services
 import ./trip { NoBoarding }
 
@@ -77,8 +78,9 @@ fn advice_text(found: Reading, train: u32, start: Size, wanted: List<Size>?) -> 
   match found {
     :agreed(journey) if wanted is some(ends) => report.in_brief(journey, train, start, ends)
     :agreed(journey) => report.with_positions(journey, train, start)
-    :disagreed(plan, disagreement, _) => report.without_positions(plan, train, start, disagreement)
-    :plan_only(plan, _) => report.without_positions(plan, train, start, none)
+    :disagreed(plan, disagreement, _) =>
+      without_positions.after_disagreement(plan, train, start, disagreement)
+    :plan_only(plan, _) => without_positions.with_no_composition(plan, train, start)
   }
 }
 

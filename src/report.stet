@@ -3,7 +3,7 @@ import unicode
 import ./advice { Standing }
 import ./choice { by_unit }
 import ./diagram
-import ./journey { Disagreement, Journey, last_stops }
+import ./journey { Journey, last_stops }
 import ./plan { Plan }
 import ./report/directions { route_blocks }
 import ./report/layout { lines, paragraphs }
@@ -11,7 +11,7 @@ import ./report/words {
   changes, heading, name_and_time, warns_of_short_platform, what_to_board, why_no_carriage,
 }
 import ./row { Row, rows_for }
-import ./trip { Splits }
+import ./trip
 
 pub fn with_positions(journey: Journey, train: u32, start: Size) -> Text {
   plan = journey.plan
@@ -67,65 +67,6 @@ fn answer(row: Row, plan: Plan) -> Text {
   }
 
   lines(["For {name_and_time(plan.stops[row.end].call)}, {instruction}."])
-}
-
-// This is never given the units, and names no carriage, zone or end of the train. With no
-// disagreement, it's because there was no composition to be had.
-pub fn without_positions(plan: Plan, train: u32, start: Size, disagreement: Disagreement?) -> Text {
-  ends = trip.destinations(plan, start)
-  splits = trip.splits_ahead(plan, start)
-
-  var rows: List<List<Text>> = [["To", "Time", "Advice"]]
-  for end in ends {
-    call = plan.stops[end].call
-    hint = if not call.doors_open {
-      "the doors stay shut there"
-    } else if splits.get(end) is some(found) {
-      "ask which part goes there: the train divides {where_it_divides(plan, found)}"
-    } else {
-      "the train doesn't divide on the way"
-    }
-
-    rows.push([call.name, call.time, hint])
-  }
-
-  paragraphs([
-    lines([heading(plan.stops[start].call, train)]),
-    lines(apology(disagreement)),
-    lines(changes(plan, start, ends)),
-    unicode.format_table(rows, []),
-  ])
-}
-
-fn where_it_divides(plan: Plan, splits: Splits) -> Text {
-  (first, last) = (plan.stops[splits.first].call.name, plan.stops[splits.last].call.name)
-  if splits.first == splits.last { "at {first}" } else { "at {first} and again at {last}" }
-}
-
-fn apology(disagreement: Disagreement?) -> List<Text> {
-  caution = "Check the signs or ask staff, and ask too whether your platform is short."
-  found = disagreement else return [
-    "No positions are given, because the train's composition isn't available.",
-    caution,
-  ]
-
-  detail = match found {
-    :revisions(planned, composed) =>
-      "The plan is at revision {planned}, and the composition at {composed}."
-    :superseded(planned, newest) =>
-      "The plan is at revision {planned}, and a service has already been at {newest}."
-    :no_units(train) => "The composition has no units for train {train}."
-    :unplanned(train) =>
-      "The composition has units for train {train}, which the plan doesn't start."
-    :wrong_count(station) => "They have different numbers of units at {station}."
-  }
-
-  [
-    "No positions are given, because the plan and the composition disagree.",
-    detail,
-    "The stops below may be out of date.",
-    caution,
-  ]
 }
 
 // How far each unit goes, in the diagram's order.

@@ -3,7 +3,8 @@ import ./model { Parked, Railway, Script, Visit }
 import ./passenger { Action, needed_actions }
 import ./plan { Call }
 import ./platform { Platform }
-import ./samples { call, journey_of, northbound, one_hop, part, plan_of, unit, whole }
+import ./report/printed { read_paragraphs, read_table, true_changes, understood }
+import ./samples { call, journey_of, northbound, one_hop, part, unit, whole }
 
 fn reported(calls: [Call], trains: [List<ListedUnit>], start: Size) -> Text {
   with_positions(journey_of(calls, trains), 1, start)
@@ -197,89 +198,7 @@ test "in brief, a name can't control the terminal or add a line" {
   expect not text.contains("\u{1b}") and not text.contains("\nforged")
 }
 
-test "without positions, it says why, and still warns of a split" {
-  var calls = northbound()
-  calls[3].doors_open = false
-  expect without_positions(plan_of(calls), 1, 2, :revisions(plan: 7, composition: 8)) == """
-    Train 1 at Gouda, 10:00, platform 1
-
-    No positions are given, because the plan and the composition disagree.
-    The plan is at revision 7, and the composition at 8.
-    The stops below may be out of date.
-    Check the signs or ask staff, and ask too whether your platform is short.
-
-    Trains 1 and 2 are coupled here.
-    Train 1 reverses at Utrecht.
-    The train divides at Zwolle.
-
-    To          Time   Advice
-    Utrecht     10:00  the doors stay shut there
-    Zwolle      10:00  the train doesn't divide on the way
-    Leeuwarden  10:00  ask which part goes there: the train divides at Zwolle
-    Groningen   10:00  ask which part goes there: the train divides at Zwolle
-
-    """
-}
-
-test "every reason for having no positions is given" {
-  cases: List<(Disagreement?, Text)> = [
-    (none, "composition isn't available"),
-    (:superseded(plan: 7, newest: 8), "revision 7, and a service has already been at 8"),
-    (:no_units(train: 2), "no units for train 2"),
-    (:unplanned(train: 9), "units for train 9, which the plan doesn't start"),
-    (:wrong_count(station: "Zwolle"), "different numbers of units at Zwolle"),
-  ]
-  for (disagreement, reason) in cases {
-    text = without_positions(plan_of(northbound()), 1, 2, disagreement)
-    expect text.contains("No positions are given") and text.contains(reason)
-  }
-}
-
 // ## Reading a report back, on the model railway
-
-// The cells of a table's rows, without its headings.
-fn read_table(text: Str) -> List<List<Text>> {
-  text.lines()[1..].map(line => {
-    var cells = List<Text>()
-    for cell in line.split_text("  ") {
-      if not cell.is_blank() { cells.push(cell.trim()) }
-    }
-
-    cells
-  })
-}
-
-fn read_paragraphs(report: Str) -> List<Text> {
-  var found = List<Text>()
-  for paragraph in report.split_text("\n\n") { found.push(paragraph.trim_end()) }
-  found
-}
-
-// The carriages that a passenger would take these words to mean, in the order that they're named.
-fn understood(words: Str, here: Visit) -> List<Parked> {
-  if words == "any carriage" { return here.cars }
-  if words.starts_with("none: ") or words == "none without a move: see below" { return [] }
-
-  var meant = List<Parked>()
-  for phrase in words.trim_suffix(" (short platform)").split_text("; ") {
-    tokens = phrase.words().list()
-    expect tokens[0] == "unit"
-    in_unit = here.cars.filter(car => "{car.unit}" == tokens[1])
-    if tokens.size == 2 {
-      meant.extend(in_unit)
-      continue
-    }
-
-    expect tokens[2] == if tokens.size == 4 { "carriage" } else { "carriages" }
-    expect tokens.size - 3 < in_unit.size
-    for number in tokens[3..] {
-      car = in_unit.first_where(each => "{each.number}" == number.trim_suffix(","))
-      meant.push(car else panic("unit {tokens[1]} has no carriage {number}"))
-    }
-  }
-
-  meant
-}
 
 fn expect_right_reason(words: Str, here: Visit, there: Visit, has_route: Bool) {
   arriving = here.cars.filter_map(car => there.find(car))
@@ -480,22 +399,6 @@ fn true_endings(here: Visit, ahead: [Visit], routes: Map<Text, List<Action>>) ->
   sentences
 }
 
-fn true_changes(here: Visit, ahead: [Visit]) -> List<Text> {
-  var sentences = List<Text>()
-  for visit in [here] + ahead {
-    place = if visit.name == here.name { "here" } else { "at {visit.name}" }
-    if visit.arrived.size > 1 {
-      numbers = visit.arrived.sorted().map(number => "{number}")
-      sentences.push("Trains {numbers.join(" and ")} are coupled {place}.")
-    }
-
-    if visit.parts_sent > 1 { sentences.push("The train divides {place}.") }
-    for train in visit.reversed.sorted() { sentences.push("Train {train} reverses {place}.") }
-  }
-
-  sentences
-}
-
 test "what's said above the table is what happens" (script: Script) {
   railway = Railway(script)
   followed = railway.followed()
@@ -508,57 +411,5 @@ test "what's said above the table is what happens" (script: Script) {
         "\n"
       ),
     ]
-  }
-}
-
-test "without positions, every stop is told with its first and last split, and nothing more" (
-  script: Script,
-) {
-  railway = Railway(script)
-  plan = railway.followed().plan
-  for start in railway.boarding_stops() {
-    (here, ahead) = (railway.visits[start], railway.ahead_of(start))
-    found = read_paragraphs(without_positions(plan, 1, start, :revisions(plan: 7, composition: 8)))
-    expect found[1].starts_with(
-      "No positions are given, because the plan and the composition disagree."
-    )
-    expect found[2..found.size - 1].join("\n") == true_changes(here, ahead).join("\n")
-
-    expect read_table(found[found.size - 1]) == ahead.map(there => {
-      on_the_way =
-        there.behind.keys().filter(at => at == start or railway.visits[at].behind.has(start))
-      splits = on_the_way.filter(at => railway.visits[at].parts_sent > 1).sorted()
-      row: List<Text> = [
-        there.name,
-        there.time,
-        match splits {
-          _ if not there.doors_open => "the doors stay shut there"
-          [] => "the train doesn't divide on the way"
-          [only] => "ask which part goes there: the train divides at Station {only}"
-          [first, .., last] => "ask which part goes there: the train divides at Station {first} "
-            + "and again at Station {last}"
-        },
-      ]
-      row
-    })
-  }
-}
-
-test "whoever waits to ask until the first call that a row names is still in the right train" (
-  script: Script,
-) {
-  railway = Railway(script)
-  plan = railway.followed().plan
-  for start in railway.boarding_stops() {
-    (here, ahead) = (railway.visits[start], railway.ahead_of(start))
-    found = read_paragraphs(without_positions(plan, 1, start, none))
-    for at, row in read_table(found[found.size - 1]) {
-      if not ahead[at].doors_open { continue }
-
-      // With no call named, they never ask, and stay in until the destination.
-      named = row[2].cut_text("divides at ").1?.cut_text(" and again at ")
-      asked_at = railway.visits.first_where(visit => visit.name == (named?.0 else row[0]))
-      expect asked_at is some(visit) and here.cars.all(car => visit.find(car) is not none)
-    }
   }
 }
