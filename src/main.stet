@@ -8,7 +8,8 @@ import printf
 import system
 import ./plan { Call, Plan, Time }
 import ./reading { Reading }
-import ./report
+import ./report/brief { in_brief }
+import ./report/full { with_positions }
 import ./report/without_positions
 import ./services
 import ./trip { NoBoarding }
@@ -76,8 +77,8 @@ fn run(options: Options) -> Exit {
 // `wanted` has the stops that `--to` matched. Advice without positions is always given whole.
 fn advice_text(found: Reading, train: u32, start: Size, wanted: List<Size>?) -> Text {
   match found {
-    :agreed(journey) if wanted is some(ends) => report.in_brief(journey, train, start, ends)
-    :agreed(journey) => report.with_positions(journey, train, start)
+    :agreed(journey) if wanted is some(ends) => in_brief(journey, train, start, ends)
+    :agreed(journey) => with_positions(journey, train, start)
     :disagreed(plan, disagreement, _) =>
       without_positions.after_disagreement(plan, train, start, disagreement)
     :plan_only(plan, _) => without_positions.with_no_composition(plan, train, start)

@@ -1,17 +1,14 @@
-// The text that a passenger reads.
+// The full advice: a diagram, what each unit does, a row for every destination, and any routes.
 import unicode
-import ./advice { Standing }
-import ./choice { by_unit }
-import ./diagram
-import ./journey { Journey, last_stops }
-import ./plan { Plan }
-import ./report/directions { route_blocks }
-import ./report/layout { lines, paragraphs }
-import ./report/words {
-  changes, heading, name_and_time, warns_of_short_platform, what_to_board, why_no_carriage,
-}
-import ./row { Row, rows_for }
-import ./trip
+import ../advice { Standing }
+import ../choice { by_unit }
+import ../diagram
+import ../journey { Journey, last_stops }
+import ../row { Row, rows_for }
+import ../trip
+import ./directions { route_blocks }
+import ./layout { lines, paragraphs }
+import ./words { changes, heading, what_to_board }
 
 pub fn with_positions(journey: Journey, train: u32, start: Size) -> Text {
   plan = journey.plan
@@ -42,33 +39,6 @@ pub fn with_positions(journey: Journey, train: u32, start: Size) -> Text {
   ])
 }
 
-// The answers for these destinations alone.
-pub fn in_brief(journey: Journey, train: u32, start: Size, ends: [Size]) -> Text {
-  answers = rows_for(journey, start, ends).map(row => answer(row, journey.plan))
-  paragraphs([lines([heading(journey.plan.stops[start].call, train)])] + answers)
-}
-
-fn answer(row: Row, plan: Plan) -> Text {
-  if row.route is not none { return route_blocks(plan, [row]) }
-
-  instruction = if row.choice is :no_carriage {
-    "don't board: {why_no_carriage(row.obstacle)}"
-  } else if row.standing.zones.is_empty() {
-    "board {what_to_board(row)}"
-  } else if row.standing.is_shared {
-    // The zone alone could send the passenger into a wrong carriage.
-    "stand in {zone_words(row.standing)}, but a wrong carriage stops there too, "
-      + "so board only {what_to_board(row)}"
-  } else if warns_of_short_platform(row) {
-    // The zone is safe to board from, but a seat further along the unit may not be.
-    "stand in {zone_words(row.standing)}, and keep to {what_to_board(row)}"
-  } else {
-    "stand in {zone_words(row.standing)}"
-  }
-
-  lines(["For {name_and_time(plan.stops[row.end].call)}, {instruction}."])
-}
-
 // How far each unit goes, in the diagram's order.
 fn unit_endings(journey: Journey, start: Size, rows: [Row]) -> List<Text> {
   last = last_stops(journey, rows.map(row => row.end))
@@ -94,13 +64,4 @@ fn zone_letters(standing: Standing) -> Text {
   standing.zones
     .map(zone => if standing.is_shared { "{zone.letter}*" } else { zone.letter })
     .join(" ")
-}
-
-fn zone_words(standing: Standing) -> Text {
-  require not standing.zones.is_empty()
-
-  letters: List<Text> = standing.zones.map(zone => zone.letter)
-  last = letters.size - 1
-  if last == 0 { return "zone {letters[0]}" }
-  "zone {letters[..last].join(", ")} or {letters[last]}"
 }
