@@ -1,8 +1,7 @@
 // The stopping plan of a train, and of every train that it's coupled to or split into.
 import json { Json }
-import printf
-import system
 import ./platform { Facing, Name, Platform }
+import ./stderr
 
 pub type Time = Text where is_time(it), "must be a time such as 09:45"
 
@@ -192,9 +191,7 @@ Flaw is Shown {
   }
 }
 
-fn place_and_time(call: Call) -> LogLine {
-  system.unquoted_line(printf.replace_control_chars("{call.name} at {call.time}"))
-}
+fn place_and_time(call: Call) -> LogLine { stderr.whole_name("{call.name} at {call.time}") }
 
 // Joins each departure to the one arrival that it leads to, so that no unit can be in two places.
 pub fn link(take listing: Listing) -> Plan {

@@ -1,9 +1,10 @@
 // Asks both services about a train, and sees whether they agree.
 import tasks
+import ./composition
 import ./journey { Disagreement, Journey }
 import ./plan { Plan }
 import ./services { Services }
-import ./composition
+import ./stderr
 
 const max_reads = 3
 const pause = 1s
@@ -47,7 +48,7 @@ pub fn read_until_agreed(sources: Services, train: u32) -> Reading {
 
     // If the planner is down now, its last plan still stands. If it has withdrawn it, it doesn't.
     latest = read_both(sources, train, edit newest) catch services.Failure(:unusable(why)) {
-      Log.line("which-carriage: can't reread the plan: {why}")
+      stderr.print("can't reread the plan: {why}")
       break
     }
   }
