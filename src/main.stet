@@ -4,7 +4,6 @@
 import cli
 import client
 import io
-import ./plan { Time }
 import ./reading { Reading }
 import ./refusal { why_no_boarding, why_no_destination }
 import ./report/brief { in_brief }
@@ -12,6 +11,7 @@ import ./report/full { with_positions }
 import ./report/without_positions
 import ./services
 import ./stderr
+import ./time_of_day { Time }
 import ./trip
 
 // Tells you where to stand for a train that splits, couples or reverses.

@@ -2,29 +2,7 @@
 import json { Json }
 import ./platform { Facing, Name, Platform }
 import ./stderr
-
-pub type Time = Text where is_time(it), "must be a time such as 09:45"
-
-fn is_time(text: Str) -> Bool {
-  (hours, some(minutes)) = text.cut(':') else return false
-  hours.size == 2
-    and minutes.size == 2
-    and hours.parse_digits(10) is some(hour)
-    and hour < 24
-    and minutes.parse_digits(10) is some(minute)
-    and minute < 60
-}
-
-const minutes_a_day = 24 * 60
-const max_minutes_between_calls = 12 * 60
-
-type Minute = Int where 0 <= it < minutes_a_day
-
-fn minute_of_day(time: Time) -> Minute {
-  (hours, minutes) = (time[..2].parse_digits(10), time[3..].parse_digits(10))
-  (some(hour), some(minute)) = (hours, minutes) else panic("a Time is HH:MM")
-  hour * 60 + minute
-}
+import ./time_of_day { Time, minute_of_day, minutes_a_day }
 
 // An opposite part comes in facing the other way from the train that it becomes part of.
 pub data Arrival { train: u32, is_opposite: Bool = false }
@@ -218,6 +196,8 @@ pub fn link(take listing: Listing) -> Plan {
   check_times(stops)
   Plan { revision: listing.revision, stops }
 }
+
+const max_minutes_between_calls = 12 * 60
 
 // Times have no date, so they're counted forward through midnight. A call that's listed too early
 // then seems to be reached nearly a day later.

@@ -1,4 +1,5 @@
 import ./samples { call, northbound, part, plan_of, whole }
+import ./time_of_day { Minute, clock }
 
 fn from(stop: Size, departure: Size) -> Source? { Source { stop, departure } }
 
@@ -81,14 +82,6 @@ test "a number that's used again is linked to its latest departure" {
     == [[none], [from(0, 0)], [from(1, 0)], [from(2, 0)]]
 }
 
-fn clock(minute: Int) -> Time {
-  "{(minute / 60 % 24).zero_pad(2)}:{(minute % 60).zero_pad(2)}"
-}
-
-test "every time of day is read as its minute" {
-  for minute in 0..24 * 60 { expect minute_of_day(clock(minute)) == minute }
-}
-
 type Wait = Int where 0 <= it <= 12 * 60
 
 // The four legs up to Zwolle and the two beyond it, as the stops that they leave and reach.
@@ -168,6 +161,3 @@ test "a call needs a train, and a split needs every part's size" {
   expect read_call(arrives + `"departs": [{"train": 1, "units": 1}, {"train": 2}]`) is none
   expect read_call(arrives + `"departs": [{"train": 1, "units": 0}]`) is none
 }
-
-expect is_time(each("00:00", "23:59"))
-expect not is_time(each("", "9:45", "24:00", "10:60", "+1:00", "10:00:00"))

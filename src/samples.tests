@@ -2,8 +2,9 @@
 import json
 import ./composition { Composition, ListedCarriage, ListedTrain, ListedUnit }
 import ./journey { Journey }
-import ./plan { Arrival, Call, Departure, Listing, Plan, Time }
+import ./plan { Arrival, Call, Departure, Listing, Plan }
 import ./platform { Platform, Zone }
+import ./time_of_day { Time }
 import ./train { Centimetres }
 
 // A 200 m platform with the zones A to D, of 50 m each.
