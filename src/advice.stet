@@ -1,7 +1,7 @@
 // Which carriages to board for a destination, and where to stand for them.
 import ./choice { Choice, has_unit, summarize }
 import ./journey { Journey, is_carried, stand_apart }
-import ./plan { Call }
+import ./planner { Call }
 import ./platform { Spot, Zone }
 import ./train { CarriageId }
 

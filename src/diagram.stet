@@ -1,6 +1,6 @@
 // Draws a train beside its platform, with the platform's start on the left.
 import ./journey { Journey }
-import ./plan { Call, Departure }
+import ./planner { Call, Departure }
 import ./platform { Spot }
 
 // With the headings, this fits a terminal of 80 columns.

@@ -1,6 +1,7 @@
 // Joins a plan to a composition, by following the units from each stop to the next.
 import ./composition { Composition }
-import ./plan { Call, Plan, Stop }
+import ./plan { Plan, Stop }
+import ./planner { Call }
 import ./platform { Spot }
 import ./train { CarriageId, Unit, copies }
 

@@ -1,5 +1,5 @@
 import ./composition { ListedUnit }
-import ./plan { Arrival, Departure }
+import ./planner { Arrival, Departure }
 import ./samples { call, composition_of, journey_of, northbound, part, plan_of, unit, whole }
 
 fn two_trains() -> List<List<ListedUnit>> { [[unit(40, 2)], [unit(50, 3)]] }

@@ -4,7 +4,7 @@
 import ./advice
 import ./composition { ListedCarriage, ListedUnit }
 import ./journey { Journey }
-import ./plan { Arrival, Call, Departure }
+import ./planner { Arrival, Call, Departure }
 import ./platform { Platform, Zone }
 import ./samples
 import ./trip
@@ -171,7 +171,7 @@ fn Railway.arrive(edit self, pick: Int, joinings: [Joining], station: Station) -
   })
 
   // Some neighbours' middles are just 15 m apart, and some others' are just 30 m.
-  waits: [plan.Seconds; 4] = [45, 600, 60, 0]
+  waits: [planner.Seconds; 4] = [45, 600, 60, 0]
   stands = waits[station.stands]
   zones = zones_along(length, station.zoning)
   (name, time) = ("Station {@visits.size}", "10:{@visits.size.zero_pad(2)}")

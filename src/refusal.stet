@@ -1,5 +1,6 @@
 // The words for a question that the plan has no answer to.
-import ./plan { Call, Plan }
+import ./plan { Plan }
+import ./planner { Call }
 import ./stderr { whole_argument, whole_list, whole_name }
 import ./trip { NoBoarding }
 

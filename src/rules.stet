@@ -1,7 +1,7 @@
 // What counts as a route, in the words of README.md. The search is proved against this.
 import ./advice { lets_through }
 import ./journey { Journey }
-import ./plan { Call }
+import ./planner { Call }
 import ./platform { Spot }
 import ./route { Move, boards_once, count_of, gap, middle }
 

@@ -2,7 +2,8 @@
 import json
 import ./composition { Composition, ListedCarriage, ListedTrain, ListedUnit }
 import ./journey { Journey }
-import ./plan { Arrival, Call, Departure, Listing, Plan }
+import ./plan { Plan }
+import ./planner { Arrival, Call, Departure, Listing }
 import ./platform { Platform, Zone }
 import ./time_of_day { Time }
 import ./train { Centimetres }
@@ -38,7 +39,7 @@ pub fn plain_call(name: Str, time: Time, length: Centimetres) -> Call {
 
 pub fn whole(train: u32) -> Departure { Departure { train, units: none } }
 
-pub fn part(train: u32?, units: plan.UnitCount) -> Departure { Departure { train, units } }
+pub fn part(train: u32?, units: planner.UnitCount) -> Departure { Departure { train, units } }
 
 pub fn plan_of(calls: [Call]) -> Plan { plan.link(Listing { train: 1, revision: 7, calls }) }
 

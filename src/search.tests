@@ -1,5 +1,5 @@
 import ./composition { ListedUnit }
-import ./plan { Call }
+import ./planner { Call }
 import ./platform { Platform }
 import ./samples { call, journey_of, part, unit, whole }
 
@@ -17,7 +17,7 @@ fn found(calls: [Call], trains: [List<ListedUnit>]) -> Text {
 }
 
 // The platform is beside these of the 25 m carriages, counting from 1 at the front.
-fn beside(first: Int, last: Int, stands: plan.Seconds = 0) -> Call {
+fn beside(first: Int, last: Int, stands: planner.Seconds = 0) -> Call {
   platform = Platform { name: "1", length: u32((last - first + 1) * 2500) }
   Call { ..call("Weert", [1], [whole(1)]), platform, front: i32((1 - first) * 2500), stands }
 }
@@ -43,7 +43,7 @@ test "a walk stays in its unit, and neither enters nor passes a closed carriage"
 test "a step takes 30 seconds and one for each metre, and half a centimetre counts" {
   var units = singles(2)
   units[1].carriages[0].length = each(2499, 2500, 2501)
-  stands: plan.Seconds = each(54, 55, 56)
+  stands: planner.Seconds = each(54, 55, 56)
   calls = [beside(1, 1), beside(1, 3, stands), ending(beside(2, 3))]
   fits = stands == 56 or (stands == 55 and units[1].carriages[0].length <= 2500)
   expect found(calls, [units]) == if fits { "board 1.1, step 2.1 at 1" } else { "none" }
@@ -85,7 +85,7 @@ test "fewer steps come before fewer walks" {
 }
 
 // Unit 2 is left behind at the second call, which brings units 1 and 3 together at the third.
-fn closing_up(stands: plan.Seconds, last: Call) -> List<Call> {
+fn closing_up(stands: planner.Seconds, last: Call) -> List<Call> {
   [
     beside(1, 1),
     Call { ..beside(1, 4, 600), departs: [part(1, 1), part(none, 1), part(2, 1)] },
@@ -113,7 +113,7 @@ test "an earlier step comes before lower numbers, and a unit's number before a c
     call("Weert", [1], [part(1, 1), part(3, 1)]),
     Call {
       ..beside(1, 3, 55),
-      arrives: [1, 2, 3].map(train => plan.Arrival { train: u32(train) }),
+      arrives: [1, 2, 3].map(train => planner.Arrival { train: u32(train) }),
     },
     beside(1, 3, 55),
     ending(beside(2, 2)),

@@ -7,6 +7,7 @@ import web
 import ./composition { Composition }
 import ./fields
 import ./plan { Plan }
+import ./planner
 import ./trip
 
 pub type Services { planner: web.Client, compositions: web.Client }
@@ -42,7 +43,7 @@ fn client_for(url: Url) -> web.Client {
 pub fn Services.plan(self, train: u32) -> Plan {
   claim if succeeds { result.has_call_for(train) }
 
-  listing = fetch<plan.Listing>(@planner, "/plans/{train}", fields.check_plan)
+  listing = fetch<planner.Listing>(@planner, "/plans/{train}", fields.check_plan)
   if listing.train != train {
     fail Failure.unusable("the answer is for train {listing.train}")
   }

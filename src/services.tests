@@ -24,7 +24,7 @@ test "a plan is refused just if none of its parts has the number that's asked fo
 ) {
   // One train joins another, which later divides. They're numbered from `first`, and round to 0.
   numbers = List.filled_by(3, at => (first + u32(at)) % 6)
-  calls: List<plan.Call> = [
+  calls: List<planner.Call> = [
     call("Gouda", numbers[..2], [whole(numbers[0])]),
     call("Zwolle", [numbers[0]], [part(numbers[0], 1), part(numbers[2], 1)]),
     call("Assen", [numbers[0]], []),

@@ -1,6 +1,7 @@
 // Where a passenger boards, and where the train goes from there. Both need only the plan.
 import unicode
-import ./plan { Call, Plan }
+import ./plan { Plan }
+import ./planner { Call }
 import ./time_of_day { Time }
 
 part proofs/trip

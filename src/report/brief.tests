@@ -1,6 +1,6 @@
 import ../composition { ListedUnit }
 import ../model { Parked, Railway, Script }
-import ../plan { Call }
+import ../planner { Call }
 import ../samples { call, journey_of, northbound, part, unit }
 import ../trip
 import ./full { with_positions }

@@ -1,5 +1,6 @@
 // Routes, put into words.
-import ../plan { Call, Plan }
+import ../plan { Plan }
+import ../planner { Call }
 import ../route { Move, Route }
 import ../row { Row }
 import ./layout { lines, paragraphs }

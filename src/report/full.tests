@@ -1,7 +1,7 @@
 import ../composition { ListedUnit }
 import ../model { Railway, Script, Visit }
 import ../passenger { Action, needed_actions }
-import ../plan { Call }
+import ../planner { Call }
 import ../platform { Platform }
 import ../samples { call, journey_of, northbound, one_hop, part, unit, whole }
 import ./printed { read_paragraphs, read_table, true_changes, understood }

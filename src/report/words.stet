@@ -1,7 +1,8 @@
 // The words that several of the reports use.
 import ../advice { Obstacle }
 import ../choice { Pick }
-import ../plan { Call, Plan }
+import ../plan { Plan }
+import ../planner { Call }
 import ../row { Row }
 
 pub fn heading(call: Call, train: u32) -> Text {

@@ -1,7 +1,7 @@
 // Finding the call where I board, and what I'm told if there's none.
 import server/scenarios { Peers, run_command }
 import ../main { with_services }
-import ../plan
+import ../planner
 import ../samples { northbound, plan_json }
 import ./fakes { FakeServices, ask, northbound_composition }
 import ./outcomes { has_positions, refused }
@@ -46,7 +46,7 @@ test "a name in the list of calls can't control the terminal or add a line" {
 
 test "a train that leaves twice is boarded by its time" {
   var calls = northbound()
-  calls[0] = plan.Call { ..calls[0], name: "Gouda", time: "09:15" }
+  calls[0] = planner.Call { ..calls[0], name: "Gouda", time: "09:15" }
   (planned, composed) = (plan_json(calls), northbound_composition(7))
   with_services(() => {
     expect ask("1 Gouda", planned, composed)

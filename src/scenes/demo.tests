@@ -1,6 +1,6 @@
 // The answers in demo/, as they are and with one thing changed.
 import json
-import ../plan
+import ../planner
 
 const plan_file: Str = embed "../../demo/plans/545"
 const composition_file: Str = embed "../../demo/compositions/545"
@@ -32,7 +32,7 @@ pub fn demo_standing(gouda: Int, zwolle: Int?) -> Text {
 
 // The demo's plan, with Amersfoort 11:04 listed before Utrecht 10:49.
 pub fn demo_out_of_order(revision: Int = 7) -> Text {
-  var listing = json.decode<plan.Listing>(demo_plan(revision))
+  var listing = json.decode<planner.Listing>(demo_plan(revision))
   listing.calls.swap(3, 4)
   json.encode(listing)
 }

@@ -1,10 +1,10 @@
 // The answers to --to. routes.tests has those that are a route.
 import json
 import server/scenarios { CommandResult, Peers }
-import ../main { with_services }
 import ../composition { ListedUnit }
+import ../main { with_services }
 import ../model
-import ../plan { Call }
+import ../planner { Call }
 import ../platform { Platform, Zone }
 import ../samples { composition_json, plain_call, plan_json, unit }
 import ./demo { changed, demo_composition, demo_plan }
@@ -36,7 +36,7 @@ test "if my stop's platform is short, I'm told which carriages to keep to" {
 }
 
 test "on a platform with no zones, I'm told what to board for my stop" {
-  var listing = json.decode<plan.Listing>(demo_plan())
+  var listing = json.decode<planner.Listing>(demo_plan())
   listing.calls[2].platform.zones = []
   planned = json.encode(listing)
   with_services(() => {
@@ -48,7 +48,7 @@ test "on a platform with no zones, I'm told what to board for my stop" {
 }
 
 test "zones that are null count as none" {
-  var listing = json.decode<plan.Listing>(demo_plan())
+  var listing = json.decode<planner.Listing>(demo_plan())
   listing.calls[2].platform.zones = []
   planned = changed(json.encode(listing), `"zones":[]`, `"zones":null`)
   with_services(() => {

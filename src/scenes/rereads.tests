@@ -1,7 +1,7 @@
 // When the services are read again, and what comes of it.
 import server/scenarios { CommandResult, Peers, checkpoint, run_command }
 import ../main { with_services }
-import ../plan
+import ../planner
 import ../samples { composition_json, northbound, plan_json, unit }
 import ./demo {
   changed, demo_composition, demo_out_of_order, demo_plan, demo_with_sizes, with_field,
@@ -193,7 +193,7 @@ test "a refusal from a plan that can't be reread says that too" {
 
 test "whatever is asked, the answer tells of a disagreement just if there is one" {
   var calls = northbound()
-  calls[0] = plan.Call { ..calls[0], name: "Gouda", time: "09:15" }
+  calls[0] = planner.Call { ..calls[0], name: "Gouda", time: "09:15" }
   calls[3].doors_open = false
   planned = Reply.body(plan_json(calls))
   misfit = Reply.body(composition_json([]))

@@ -1,7 +1,7 @@
 // Destinations that I can only get to by moving along the train.
 import server/scenarios { CommandResult, Peers }
 import ../main { with_services }
-import ../plan { Call }
+import ../planner { Call }
 import ../samples { composition_json, part, plain_call, plan_json, unit }
 import ./demo { changed, demo_plan, demo_standing }
 import ./fakes { FakeServices, ask }
@@ -160,7 +160,7 @@ test "I'm told to step round a closed carriage, if the doors are open for long e
 test "a stop that's two steps away has a route, and one that's three away has none" {
   calls = List.filled_by(5, at => {
     base = Call { ..plain_call("ABCDE"[at..at + 1], "10:{at}0", 10_000), stands: 120 }
-    (front, rear) = (plan.Arrival { train: u32(at) }, plan.Arrival { train: u32(at + 1) })
+    (front, rear) = (planner.Arrival { train: u32(at) }, planner.Arrival { train: u32(at + 1) })
     match at {
       0 => base
       4 => Call { ..base, arrives: [front], departs: [] }

@@ -1,7 +1,7 @@
 // Answers that can't be used, at the first read. rereads.tests has those at a later one.
 import server/scenarios { Behavior, Peers, checkpoint, run_command, set_peer, set_peer_behavior }
 import ../main { with_services }
-import ../plan { Call }
+import ../planner { Call }
 import ../samples { composition_json, northbound, plain_call, plan_json, unit }
 import ./demo {
   changed, demo_composition, demo_out_of_order, demo_plan, demo_with_sizes, with_field,

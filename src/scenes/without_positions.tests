@@ -1,7 +1,7 @@
 // The advice that's given on the plan alone.
 import server/scenarios { CommandResult, Peers }
 import ../main { with_services }
-import ../plan { Call }
+import ../planner { Call }
 import ../samples { part, plan_json, whole }
 import ./demo { demo_composition }
 import ./fakes { FakeServices, ask }
