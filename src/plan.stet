@@ -1,7 +1,6 @@
 // The stopping plan of a train, and of every train that it's coupled to or split into.
+import ./plan/twelve_hours { check_times, is_in_time }
 import ./planner { Call, Listing }
-import ./stderr
-import ./time_of_day { minute_of_day, minutes_a_day }
 
 // One of the departures of an earlier stop.
 pub data Source { stop: Size, departure: Size }
@@ -23,17 +22,6 @@ pub type Plan { pub readonly revision: Int, pub readonly stops: List<Stop> }
   claim every stop in @stops {
     every link in stop.sources { is_in_time(link, stop.call, @stops) }
   }
-
-spec fn is_in_time(link: Source?, call: Call, stops: [Stop]) -> Bool {
-  source = link else return true
-  source.stop < stops.size
-    and is_within_12_hours(minute_of_day(stops[source.stop].call.time), minute_of_day(call.time))
-}
-
-// The arrival is on the same day as the departure, or on the next.
-spec fn is_within_12_hours(departure: Int, arrival: Int) -> Bool {
-  departure <= arrival <= departure + 12 * 60 or arrival + 24 * 60 <= departure + 12 * 60
-}
 
 // Each arrival comes from the latest departure under its number, which hasn't arrived anywhere
 // else. It only starts here if no earlier call has that number.
@@ -107,11 +95,7 @@ pub spec fn Plan.leads_to(self, start: Int, end: Int) -> Bool {
 }
 
 // Each case holds the train's number.
-pub type Flaw =
-  | arrives_from_nowhere(u32)
-  | departs_twice(u32)
-  | never_arrives(u32)
-  | out_of_time(u32, from: Call, to: Call)
+pub type Flaw = arrives_from_nowhere(u32) | departs_twice(u32) | never_arrives(u32)
 
 Flaw is Shown {
   fn text(self) -> LogLine {
@@ -119,15 +103,9 @@ Flaw is Shown {
       :arrives_from_nowhere(train) => "train {train} arrives again without having departed"
       :departs_twice(train) => "train {train} departs again without having arrived"
       :never_arrives(train) => "train {train} departs and never arrives"
-      :out_of_time(train, from, to) => {
-        (left, reached) = (place_and_time(from), place_and_time(to))
-        "train {train} leaves {left} and reaches {reached}, which isn't within the next 12 hours"
-      }
     }
   }
 }
-
-fn place_and_time(call: Call) -> LogLine { stderr.whole_name("{call.name} at {call.time}") }
 
 // Joins each departure to the one arrival that it leads to, so that no unit can be in two places.
 pub fn link(take listing: Listing) -> Plan {
@@ -153,29 +131,6 @@ pub fn link(take listing: Listing) -> Plan {
   if under_way.keys().first() is some(train) { fail Flaw.never_arrives(train) }
   check_times(stops)
   Plan { revision: listing.revision, stops }
-}
-
-const max_minutes_between_calls = 12 * 60
-
-// Times have no date, so they're counted forward through midnight. A call that's listed too early
-// then seems to be reached nearly a day later.
-fn check_times(stops: [Stop]) {
-  claim if succeeds {
-    every stop in stops {
-      every link in stop.sources { is_in_time(link, stop.call, stops) }
-    }
-  }
-
-  for stop in stops {
-    for part, link in stop.sources {
-      source = link else continue
-      (from, to) = (stops[source.stop].call, stop.call)
-      minutes = (minute_of_day(to.time) - minute_of_day(from.time)).floor_mod(minutes_a_day)
-      if minutes > max_minutes_between_calls {
-        fail Flaw.out_of_time(to.arrives[part].train, from: from, to: to)
-      }
-    }
-  }
 }
 
 // A train that has been seen is under way from its last call, if it departed from there.
