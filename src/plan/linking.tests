@@ -1,4 +1,4 @@
-import ./samples { call, northbound, part, plan_of, whole }
+import ../samples { call, northbound, part, plan_of, whole }
 
 fn from(stop: Size, departure: Size) -> Source? { Source { stop, departure } }
 
