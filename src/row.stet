@@ -3,7 +3,7 @@ import ./advice { Obstacle, Standing }
 import ./choice { Choice }
 import ./journey { Journey }
 import ./route { Route }
-import ./rules { goes_straight }
+import ./route_rules { goes_straight }
 import ./search
 
 // `end` is the destination's stop.

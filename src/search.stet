@@ -6,7 +6,9 @@ import ./advice { lets_through, opens }
 import ./journey { Journey }
 import ./platform { Spot }
 import ./route { Move, Route, count_of, is_no_worse, middle }
-import ./rules { Halt, can_follow, can_walk, goes_straight, is_allowed, is_carried_along, is_route }
+import ./route_rules {
+  Halt, can_follow, can_walk, goes_straight, is_allowed, is_carried_along, is_route,
+}
 import ./sweep { are_in_order, best_moves, is_as_good, is_made, is_matched }
 import ./train { CarriageId }
 
@@ -92,7 +94,16 @@ pub spec fn is_best_route(found: Route?, halts: [Halt], start: Int, end: Int) ->
   }
 }
 
-// Each of these lists has a place for each of a halt's carriages, and any route that ends in it.
+// ## The work at one stop
+//
+// Each `[Route?]` from here on has a place for each of the halt's carriages, with the best route of
+// its kind that ends in that carriage, if there's one.
+//
+// The code doesn't read `_start`, `_halts` or `_stop`. They're passed so that a function's claim
+// can say which routes its answer is the best of: those from that start, over those halts, to that
+// stop.
+
+// The routes that just board here.
 fn boardings(halts: [Halt], stop: Size) -> List<Route?> {
   proved require stop < halts.size
   claim are_best_entries(result, halts, stop, stop)
@@ -107,6 +118,7 @@ fn boardings(halts: [Halt], stop: Size) -> List<Route?> {
   })
 }
 
+// The routes that can get off here.
 fn ways_out(
   aboard: Map<CarriageId, Route>,
   halts: [Halt],
@@ -134,6 +146,7 @@ fn best_exit(exits: [Route?], _halts: [Halt], _start: Size, _stop: Size) -> Rout
   best
 }
 
+// The routes that get off here, and step into another carriage.
 fn steps(exits: [Route?], halts: [Halt], _start: Size, stop: Size) -> List<Route?> {
   proved require _start < stop
     and are_best_exits(exits, halts, _start, stop)
@@ -144,9 +157,12 @@ fn steps(exits: [Route?], halts: [Halt], _start: Size, stop: Size) -> List<Route
   sources: List<Route?> = exits.map(
     exit => if exit is some(found) and found.rank.steps < max_steps { found } else { none }
   )
+
+  // For a step, a mark is where a carriage's middle is, and the reach is how far there's time to
+  // walk. Both are in half centimetres. The reach is negative if there's no time to get out and in.
   middles = halt.spots.map(spot => spot.from + spot.to)
   reach = (halt.call.stands - seconds_to_change) * distance_per_second
-  stepped = best_moves(:step, stop, halt.spots, sources, middles, reach)
+  stepped = best_moves(:step, stop, halt.spots, sources, marks: middles, reach: reach)
   prove every to, spot in halt.spots {
     is_best(
       if lets_through(spot, halt.call) { stepped[to] } else { none },
@@ -165,13 +181,17 @@ fn steps(exits: [Route?], halts: [Halt], _start: Size, stop: Size) -> List<Route
   })
 }
 
+// The routes that get in here, and then walk to another carriage.
 fn walks(entries: [Route?], halts: [Halt], _start: Size, stop: Size) -> List<Route?> {
   proved require are_best_entries(entries, halts, _start, stop) and are_in_order(halts[stop].spots)
   claim are_best_walks(result, halts, _start, stop)
 
   spots = halts[stop].spots
+
+  // For a walk, a mark is a corridor's number, and no distance. A walk may be of any length but
+  // can't leave its corridor, so a reach of 0 allows just the carriages with the same number.
   marks = corridors(spots)
-  walked = best_moves(:walk, stop, spots, entries, marks, 0)
+  walked = best_moves(:walk, stop, spots, entries, marks, reach: 0)
   prove every to, spot in spots {
     is_best(walked[to], :walked(spot: spot, stop: stop), halts, _start)
   } by {

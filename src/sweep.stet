@@ -6,7 +6,9 @@ import ./route { Kind, Move, Rank, Route, boards_once, distance, gap, is_no_wors
 part proofs/sweep
 
 // For each carriage, the best route that adds a move to it to one of the sources. There's a move
-// between two carriages if their marks are within reach of each other.
+// between two carriages if their marks differ by `reach` at most. The caller chooses what a mark
+// means, which lets one sweep find both steps and walks. Marks only say which moves are allowed,
+// and a move's length always comes from `spots`.
 pub fn best_moves(
   kind: Kind,
   stop: Size,
@@ -110,7 +112,8 @@ pub spec fn is_monotonic(marks: [Int]) -> Bool {
     }
 }
 
-// The same, for just the moves that go to a later place in the lists.
+// One of the two sweeps of `best_moves`. For each carriage, it finds the best route that moves into
+// it from an earlier place in the lists.
 fn moves_one_way(
   kind: Kind,
   stop: Size,
@@ -206,6 +209,8 @@ fn lowest_before(ranks: [Rank?], marks: [Int], reach: Int) -> List<Size?> {
   lowest
 }
 
+// Ranks don't fall along the stack, so its first place within reach has the lowest. The code
+// doesn't read `_ranks`, which is passed so that the claim can say that.
 fn first_within_reach(stack: [Size], at: Size, _ranks: [Rank?], marks: [Int], reach: Int) -> Size? {
   proved require at < _ranks.size == marks.size
     and is_monotonic(marks)

@@ -123,7 +123,8 @@ proof fn steps_are_best(
 
   spec halt = halts[stop]
 
-  require 0 <= to < halt.spots.size, reach == 200 * (halt.call.stands - 30)
+  require 0 <= to < halt.spots.size
+  require reach == (halt.call.stands - seconds_to_change) * distance_per_second
   require sources.size == middles.size == halt.spots.size
   require every at, spot in halt.spots { middles[at] == middle(spot) }
   require every at, exit in exits {
@@ -222,7 +223,7 @@ proof fn adds_on(earlier: [Move], last: Move, halts: [Halt], start: Int) {
       and if earlier.size == 0 {
         last.kind is :board and last.stop == start
       } else {
-        can_follow(earlier, halts, start) and rules.comes_next(last, earlier)
+        can_follow(earlier, halts, start) and route_rules.comes_next(last, earlier)
       })
 }
 
@@ -234,7 +235,7 @@ proof fn comes_apart(moves: [Move], halts: [Halt], start: Int) {
   claim if earlier.size == 0 {
     last.kind is :board and last.stop == start
   } else {
-    can_follow(earlier, halts, start) and rules.comes_next(last, earlier)
+    can_follow(earlier, halts, start) and route_rules.comes_next(last, earlier)
   }
 }
 

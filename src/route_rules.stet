@@ -52,9 +52,19 @@ pub spec fn is_allowed(move: Move, halt: Halt) -> Bool {
     :step => move.from != move.to
       and lets_through(move.from, halt.call)
       and lets_through(move.to, halt.call)
-      and 200 * 30 + gap(move.from, move.to) <= 200 * halt.call.stands
+      and has_time_for(move, halt.call)
     :walk => move.from != move.to and can_walk(move.from, move.to, halt.spots)
   }
+}
+
+// The search has its own copy of these numbers, so that one slip can't change both.
+const seconds_to_get_out_and_in = 30
+const half_centimetres_a_second = 200  // A metre a second.
+
+// Each side is the distance that's walked in that time, so that nothing is divided or rounded.
+pub spec fn has_time_for(step: Move, call: Call) -> Bool {
+  half_centimetres_a_second * seconds_to_get_out_and_in + gap(step.from, step.to)
+    <= half_centimetres_a_second * call.stands
 }
 
 // These two carriages and all between them are open, and in one unit.
