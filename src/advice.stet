@@ -5,11 +5,12 @@ import ./planner { Call }
 import ./platform { Spot, Zone }
 import ./train { CarriageId }
 
-// If the zones are shared, a carriage that's wrong for the destination reaches into each of them.
-pub data Standing { zones: List<Zone>, is_shared: Bool }
+// Where to wait on the platform. If the zones are shared, a carriage that's wrong for the
+// destination reaches into each of them.
+pub data WaitingZones { zones: List<Zone>, is_shared: Bool }
 
 // `spots` are the carriages to board and `wrong` are the rest, as they stand at the boarding stop.
-pub data Advice { spots: List<Spot>, wrong: List<Spot>, choice: Choice, standing: Standing }
+pub data Advice { spots: List<Spot>, wrong: List<Spot>, choice: Choice, waiting: WaitingZones }
 
 pub fn advise(journey: Journey, start: Size, end: Size) -> Advice {
   require start < end < journey.plan.stops.size
@@ -47,8 +48,8 @@ pub fn advise(journey: Journey, start: Size, end: Size) -> Advice {
   }
 
   // Whoever stands in a zone that isn't shared can't step into a wrong carriage.
-  claim if not result.standing.is_shared {
-    every zone in result.standing.zones {
+  claim if not result.waiting.is_shared {
+    every zone in result.waiting.zones {
       every spot in journey.spots(start) {
         result.spots.has(spot) or spot.to <= zone.from or zone.to <= spot.from
       }
@@ -56,7 +57,7 @@ pub fn advise(journey: Journey, start: Size, end: Size) -> Advice {
   }
 
   // Every zone that's worth standing in is named, and no other.
-  claim is_best_standing(result.standing, here.platform.zones, result.spots, result.wrong)
+  claim are_best_zones(result.waiting, here.platform.zones, result.spots, result.wrong)
 
   boarding = journey.plan.stops[start].call
   alighting = journey.plan.stops[end].call
@@ -71,7 +72,7 @@ pub fn advise(journey: Journey, start: Size, end: Size) -> Advice {
     spots: right,
     wrong,
     choice: summarize(right, wrong),
-    standing: where_to_stand(boarding.platform.zones, right, wrong),
+    waiting: where_to_stand(boarding.platform.zones, right, wrong),
   }
 }
 
@@ -93,32 +94,32 @@ fn is_right(spot: Spot, boarding: Call, exits: Set<CarriageId>) -> Bool {
 
 // A carriage belongs to the zone that has its middle. Zones that a wrong carriage reaches into are
 // only named if there are no others.
-fn where_to_stand(zones: [Zone], right: [Spot], wrong: [Spot]) -> Standing {
+fn where_to_stand(zones: [Zone], right: [Spot], wrong: [Spot]) -> WaitingZones {
   claim every zone in result.zones {
     zones.has(zone) and any spot in right { spot.is_centred_in(zone) }
   }
 
-  claim is_best_standing(result, zones, right, wrong)
+  claim are_best_zones(result, zones, right, wrong)
 
   useful = zones.filter(zone => right.any(spot => spot.is_centred_in(zone)))
   clear = useful.filter(zone => not wrong.any(spot => spot.reaches_into(zone)))
   if clear.is_empty() and not useful.is_empty() {
-    return Standing { zones: useful, is_shared: true }
+    return WaitingZones { zones: useful, is_shared: true }
   }
 
-  Standing { zones: clear, is_shared: false }
+  WaitingZones { zones: clear, is_shared: false }
 }
 
 // It's the clear zones that have the middle of a right carriage. Only if there are none, it's the
 // shared zones that have one.
-spec fn is_best_standing(standing: Standing, zones: [Zone], right: [Spot], wrong: [Spot]) -> Bool {
+spec fn are_best_zones(waiting: WaitingZones, zones: [Zone], right: [Spot], wrong: [Spot]) -> Bool {
   is_any_useful = any zone in zones { has_a_middle(zone, right) }
   is_any_clear = any zone in zones { has_a_middle(zone, right) and is_clear_of(zone, wrong) }
-  standing.is_shared == (is_any_useful and not is_any_clear)
-    and every zone in standing.zones { zones.has(zone) }
+  waiting.is_shared == (is_any_useful and not is_any_clear)
+    and every zone in waiting.zones { zones.has(zone) }
     and every zone in zones {
-      standing.zones.has(zone)
-        == (has_a_middle(zone, right) and (standing.is_shared or is_clear_of(zone, wrong)))
+      waiting.zones.has(zone)
+        == (has_a_middle(zone, right) and (waiting.is_shared or is_clear_of(zone, wrong)))
     }
 }
 

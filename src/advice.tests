@@ -4,8 +4,8 @@ import ./samples { call, journey_of, northbound, one_hop, part, unit }
 fn told(calls: [Call], trains: [List<ListedUnit>], start: Size, end: Size) -> Text {
   advice = advise(journey_of(calls, trains), start, end)
   carriages = advice.spots.map(spot => "{spot.carriage.id.unit}.{spot.carriage.id.number}")
-  letters = advice.standing.zones.map(zone => zone.letter).join("")
-  "{carriages.join(" ")} in {letters}{if advice.standing.is_shared { ", shared" } else { "" }}"
+  letters = advice.waiting.zones.map(zone => zone.letter).join("")
+  "{carriages.join(" ")} in {letters}{if advice.waiting.is_shared { ", shared" } else { "" }}"
 }
 
 test "after a reversal, it's the rear that becomes the front part of a split" {

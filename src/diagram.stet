@@ -24,7 +24,7 @@ pub fn draw(journey: Journey, stop: Size) -> Text {
 fn unit_spans(journey: Journey, stop: Size, spots: [Spot]) -> List<Span> {
   call = journey.plan.stops[stop].call
   var spans = List<Span>(), first = 0
-  for part, units in journey.stands[stop].departing {
+  for part, units in journey.formations[stop].departing {
     for unit in units {
       (front, rear) = (spots[first], spots[first + unit.carriages.size - 1])
       (left, fill, right) = arrow(call, call.departs[part])

@@ -9,18 +9,18 @@ part proofs/journey
 
 // The train at one stop, as the parts that arrive and as the parts that depart. Both go from the
 // front to the rear as it stands, so a reversal only shows at the next stop.
-pub data Stand { arriving: List<List<Unit>>, departing: List<List<Unit>> }
+pub data Formation { arriving: List<List<Unit>>, departing: List<List<Unit>> }
 
 // Positions can only be had from a Journey, and there's none unless the two services agree.
 pub type Journey {
   pub readonly plan: Plan,
   pub readonly composition: Composition,
-  pub readonly stands: List<Stand>,
+  pub readonly formations: List<Formation>,
 }
   claim @plan.revision == @composition.revision
-  claim @stands.size == @plan.stops.size and every at, stand in @stands {
-    is_brought(stand.arriving, @plan.stops[at], @plan.stops, @stands[..at], @composition)
-      and is_divided(stand, @plan.stops[at].call)
+  claim @formations.size == @plan.stops.size and every at, formation in @formations {
+    is_brought(formation.arriving, @plan.stops[at], @plan.stops, @formations[..at], @composition)
+      and is_divided(formation, @plan.stops[at].call)
   }
 
 // Each part arrives with the units that it started or last departed with. Reversing as it departs
@@ -29,7 +29,7 @@ spec fn is_brought(
   parts: [List<Unit>],
   stop: Stop,
   stops: [Stop],
-  earlier: [Stand],
+  earlier: [Formation],
   listed: Composition,
 ) -> Bool {
   parts.size == stop.call.arrives.size == stop.sources.size and every at, part in parts {
@@ -50,11 +50,11 @@ spec fn is_same_or_turned(after: [Unit], before: [Unit], is_turned: Bool) -> Boo
 
 // Unless the train ends here, the units depart in the order they arrived, and in the plan's
 // numbers.
-spec fn is_divided(stand: Stand, call: Call) -> Bool {
-  stand.departing.size == call.departs.size
+spec fn is_divided(formation: Formation, call: Call) -> Bool {
+  formation.departing.size == call.departs.size
     and (call.departs.size == 0
-      or stand.departing.flat_map(part => part) == stand.arriving.flat_map(part => part))
-    and every at, part in stand.departing {
+      or formation.departing.flat_map(part => part) == formation.arriving.flat_map(part => part))
+    and every at, part in formation.departing {
       if call.departs[at].units is some(count) { part.size == count }
     }
 }
@@ -64,10 +64,10 @@ spec fn is_divided(stand: Stand, call: Call) -> Bool {
 pub spec fn Journey.carries(self, id: CarriageId, start: Int, end: Int) -> Bool {
   decreases end
 
-  0 <= start < end < @stands.size and any at, link in @plan.stops[end].sources {
+  0 <= start < end < @formations.size and any at, link in @plan.stops[end].sources {
     link is some(source)
       and source.stop < end
-      and @stands[source.stop].departing.get(source.departure) is some(units)
+      and @formations[source.stop].departing.get(source.departure) is some(units)
       and copies(id, units) > 0
       and @arrives_in(id, end, at)
       and (source.stop == start or @carries(id, start, source.stop))
@@ -75,14 +75,14 @@ pub spec fn Journey.carries(self, id: CarriageId, start: Int, end: Int) -> Bool 
 }
 
 spec fn Journey.arrives_in(self, id: CarriageId, stop: Int, at: Int) -> Bool {
-  0 <= stop < @stands.size
-    and 0 <= at < @stands[stop].arriving.size
-    and copies(id, @stands[stop].arriving[at]) > 0
+  0 <= stop < @formations.size
+    and 0 <= at < @formations[stop].arriving.size
+    and copies(id, @formations[stop].arriving[at]) > 0
 }
 
 pub spec fn Journey.copies_at(self, id: CarriageId, stop: Int) -> Int {
-  if 0 <= stop < @stands.size {
-    copies(id, @stands[stop].arriving.flat_map(part => part))
+  if 0 <= stop < @formations.size {
+    copies(id, @formations[stop].arriving.flat_map(part => part))
   } else {
     0
   }
@@ -106,17 +106,17 @@ pub fn follow(take plan: Plan, take listed: Composition) -> Journey {
 
   if unplanned_train(plan, listed) is some(number) { fail Disagreement.unplanned(train: number) }
 
-  var stands = List<Stand>()
+  var formations = List<Formation>()
   for done, stop in plan.stops {
-    invariant stands.size == done and every at, stand in stands {
-      is_brought(stand.arriving, plan.stops[at], plan.stops, stands[..at], listed)
-        and is_divided(stand, plan.stops[at].call)
+    invariant formations.size == done and every at, formation in formations {
+      is_brought(formation.arriving, plan.stops[at], plan.stops, formations[..at], listed)
+        and is_divided(formation, plan.stops[at].call)
     }
 
-    stands.push(divide(bring(stop, plan.stops, stands, listed), stop.call))
+    formations.push(divide(bring(stop, plan.stops, formations, listed), stop.call))
   }
 
-  Journey { plan, composition: listed, stands }
+  Journey { plan, composition: listed, formations }
 }
 
 // A train that has units but doesn't start anywhere points to a coupling that the plan lacks.
@@ -131,7 +131,7 @@ fn unplanned_train(plan: Plan, listed: Composition) -> u32? {
   listed.starts.keys().first_where(number => not starting.has(number))
 }
 
-fn bring(stop: Stop, stops: [Stop], earlier: [Stand], listed: Composition) -> List<List<Unit>> {
+fn bring(stop: Stop, stops: [Stop], earlier: [Formation], listed: Composition) -> List<List<Unit>> {
   require stop.sources.size == stop.call.arrives.size
   claim if succeeds { is_brought(result, stop, stops, earlier, listed) }
 
@@ -159,35 +159,35 @@ fn turned_if(is_turned: Bool, units: [Unit]) -> List<Unit> {
   if is_turned { train.reversed(units) } else { copy units }
 }
 
-fn divide(take arriving: List<List<Unit>>, call: Call) -> Stand {
+fn divide(take arriving: List<List<Unit>>, call: Call) -> Formation {
   claim if succeeds { result.arriving == arriving and is_divided(result, call) }
 
-  if call.departs.is_empty() { return Stand { arriving, departing: [] } }
+  if call.departs.is_empty() { return Formation { arriving, departing: [] } }
 
   units = train.coupled(arriving)
   sizes = call.departs.map(part => part.units else u32(units.size))
   departing = train.split(units, sizes) else fail Disagreement.wrong_count(station: call.name)
-  Stand { arriving, departing }
+  Formation { arriving, departing }
 }
 
 // Where each carriage stands at a stop, from the front to the rear.
 pub fn Journey.spots(self, stop: Size) -> List<Spot> {
-  require stop < @stands.size
+  require stop < @formations.size
   claim platform.is_laid(
     result,
-    train.order(@stands[stop].arriving.flat_map(part => part)),
+    train.order(@formations[stop].arriving.flat_map(part => part)),
     @plan.stops[stop].call.front,
     @plan.stops[stop].call.facing,
   )
   claim every spot in result { @copies_at(spot.carriage.id, stop) > 0 }
 
   call = @plan.stops[stop].call
-  platform.lay(train.carriages(train.coupled(@stands[stop].arriving)), call.front, call.facing)
+  platform.lay(train.carriages(train.coupled(@formations[stop].arriving)), call.front, call.facing)
 }
 
 // How far each unit runs: the last place in `ends` where it's in the train and the doors open.
 pub fn last_stops(journey: Journey, ends: [Size]) -> Map<u32, Size> {
-  require ends.all(end => end < journey.stands.size)
+  require ends.all(end => end < journey.formations.size)
   claim every unit, at in result { at < ends.size and serves(journey, unit, ends[at]) }
   claim every unit: u32 {
     every at, end in ends {
@@ -224,9 +224,9 @@ pub fn last_stops(journey: Journey, ends: [Size]) -> Map<u32, Size> {
 }
 
 spec fn serves(journey: Journey, unit: u32, stop: Size) -> Bool {
-  stop < journey.stands.size
+  stop < journey.formations.size
     and journey.plan.stops[stop].call.doors_open
-    and any carriage in train.order(journey.stands[stop].arriving.flat_map(part => part)) {
+    and any carriage in train.order(journey.formations[stop].arriving.flat_map(part => part)) {
       carriage.id.unit == unit
     }
 }

@@ -16,7 +16,7 @@ type Steps = List<Step> where it.size <= 12
 // one unit may be closed altogether.
 data NewTrain { units: Few, carriages: Few, closed_unit: Few? }
 type NewTrains = List<NewTrain> where it.size <= 2
-data Station { length: Few, front: Few, faces_start: Bool, doors: Few, zoning: Zoning, stands: Few }
+data Station { length: Few, front: Few, faces_start: Bool, doors: Few, zoning: Zoning, dwell: Few }
 
 // The zones are narrower or wider than a carriage, or there are none. They may have gaps between.
 data Zoning { width: Few, first: Few, has_gaps: Bool }
@@ -44,9 +44,9 @@ pub data Script { first: NewTrain, steps: Steps, last: Station }
 pub fn Script.made_awkward(self) -> Script {
   var steps = List<Step>()
   for at, step in (@steps + @steps + @steps).first_items(12) {
-    (length, stands): (Few, Few) =
-      (if at == 0 { 0 } else { 3 }, if step.station.stands == 1 { 0 } else { 2 })
-    station = Station { ..step.station, length, stands, doors: 1 }
+    (length, dwell): (Few, Few) =
+      (if at == 0 { 0 } else { 3 }, if step.station.dwell == 1 { 0 } else { 2 })
+    station = Station { ..step.station, length, dwell, doors: 1 }
     steps.push(Step { ..step, station, cuts: [], front_reverses: at == 0 })
   }
 
@@ -76,7 +76,7 @@ pub data Visit {
   length: Int,
   zones: List<Zone>,
   doors_open: Bool,
-  stands: Int,
+  dwell_seconds: Int,
   behind: Set<Int>,
   arrived: List<u32>,
   parts_sent: Int = 0,
@@ -172,7 +172,7 @@ fn Railway.arrive(edit self, pick: Int, joinings: [Joining], station: Station) -
 
   // Some neighbours' middles are just 15 m apart, and some others' are just 30 m.
   waits: [planner.Seconds; 4] = [45, 600, 60, 0]
-  stands = waits[station.stands]
+  dwell_seconds = waits[station.dwell]
   zones = zones_along(length, station.zoning)
   (name, time) = ("Station {@visits.size}", "10:{@visits.size.zero_pad(2)}")
   @visits.push(Visit {
@@ -182,7 +182,7 @@ fn Railway.arrive(edit self, pick: Int, joinings: [Joining], station: Station) -
     length,
     zones,
     doors_open: station.doors > 0,
-    stands,
+    dwell_seconds,
     behind: train.behind,
     arrived: arrives.map(part => part.train),
   })
@@ -195,7 +195,7 @@ fn Railway.arrive(edit self, pick: Int, joinings: [Joining], station: Station) -
     front: i32(if station.faces_start { inset } else { length - inset }),
     facing: if station.faces_start { :start } else { :end },
     doors_open: station.doors > 0,
-    stands,
+    dwell_seconds,
   })
 
   train
@@ -310,8 +310,8 @@ test "the advice is what happens on the model railway" (script: Script) {
           .map(spot => (spot.carriage.id.unit, spot.carriage.id.number, spot.from, spot.to))
         == here.right_for(there).map(car => (car.unit, car.number, car.from, car.to))
 
-      letters: List<Text> = advised.standing.zones.map(zone => zone.letter)
-      expect (letters, advised.standing.is_shared) == here.zones_for(there)
+      letters: List<Text> = advised.waiting.zones.map(zone => zone.letter)
+      expect (letters, advised.waiting.is_shared) == here.zones_for(there)
     }
   }
 }

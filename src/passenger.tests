@@ -22,7 +22,7 @@ fn can_step(visit: Visit, from: Parked, to: Parked) -> Bool {
   from != to
     and from.is_usable
     and to.is_usable
-    and 3000 + centimetres_apart(from, to) <= 100 * visit.stands
+    and 3000 + centimetres_apart(from, to) <= 100 * visit.dwell_seconds
 }
 
 fn score(actions: [Action]) -> (Int, Int, Int, List<Size>, List<(u32, u32)>) {

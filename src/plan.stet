@@ -1,4 +1,14 @@
 // The stopping plan of a train, and of every train that it's coupled to or split into.
+//
+// Four types describe one call. The lists of them are all in the planner's order, so one index,
+// usually named `stop`, `start` or `end`, finds the same call in each.
+// - A Call (planner.stet) is what the planner says of it: the station, the time, the platform, and
+//   the train numbers that arrive and depart.
+// - A Stop (here) is that Call, with the earlier departure that each arrival comes from.
+// - A Formation (journey.stet) has the units in each part that arrives and departs. It needs the
+//   composition, so a Journey keeps these beside the Plan's stops.
+// - A Halt (route_rules.stet) is the Call, with that Formation's carriages laid along the platform.
+//   It's all that a route needs to know of a call.
 import ./plan/twelve_hours { check_times, is_in_time }
 import ./planner { Call, Listing }
 

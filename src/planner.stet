@@ -17,6 +17,7 @@ pub type Seconds = Int where 0 <= it <= 86_400, "must be from 0 to 86,400"
 
 // At a call, the parts that arrive are coupled, then the doors open, and then the parts that depart
 // are split. Both lists go from the front to the rear of the train as it stands.
+// plan.stet says how a Call relates to a Stop, a Formation and a Halt.
 pub data Call {
   station: Name,
   name: Name,
@@ -25,7 +26,7 @@ pub data Call {
   front: i32,
   facing: Facing,
   doors_open: Bool = true,
-  stands: Seconds = 0,
+  dwell_seconds: Seconds = 0,  // How long the train stands.
   arrives: List<Arrival>,
   departs: List<Departure> = [],
 }
@@ -35,7 +36,7 @@ pub data Call {
 
 Call is Json {
   front as "front_cm"
-  stands as "stands_s"
+  dwell_seconds as "stands_s"
 }
 
 // A plan as the planner sends it. Each train's calls are in the order that it makes them.

@@ -19,9 +19,9 @@ test "a call's optional fields are read by the names in README.md" {
 
 test "a train stands for whole seconds up to a day, or for none if that's left out" {
   arrives = `"arrives": [{"train": 1}]`
-  expect read_call(arrives)?.stands == 0
+  expect read_call(arrives)?.dwell_seconds == 0
   for (written, seconds) in [("0", 0), ("57", 57), ("57.0", 57), ("86400", 86_400)] {
-    expect read_call(arrives + `, "stands_s": ` + written)?.stands == seconds
+    expect read_call(arrives + `, "stands_s": ` + written)?.dwell_seconds == seconds
   }
 
   wrong = each("-1", "86401", "57.5", "57.00000000000000000001", "1e30", `"57"`, "null")

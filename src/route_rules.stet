@@ -64,7 +64,7 @@ const half_centimetres_a_second = 200  // A metre a second.
 // Each side is the distance that's walked in that time, so that nothing is divided or rounded.
 pub spec fn has_time_for(step: Move, call: Call) -> Bool {
   half_centimetres_a_second * seconds_to_get_out_and_in + gap(step.from, step.to)
-    <= half_centimetres_a_second * call.stands
+    <= half_centimetres_a_second * call.dwell_seconds
 }
 
 // These two carriages and all between them are open, and in one unit.

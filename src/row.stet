@@ -1,5 +1,5 @@
 // What a passenger is told about one destination, before it's put into words.
-import ./advice { Obstacle, Standing }
+import ./advice { Obstacle, WaitingZones }
 import ./choice { Choice }
 import ./journey { Journey }
 import ./route { Route }
@@ -7,7 +7,13 @@ import ./route_rules { goes_straight }
 import ./search
 
 // `end` is the destination's stop.
-pub data Row { end: Size, choice: Choice, standing: Standing, obstacle: Obstacle?, route: Route? }
+pub data Row {
+  end: Size,
+  choice: Choice,
+  waiting: WaitingZones,
+  obstacle: Obstacle?,
+  route: Route?,
+}
 
 pub fn rows_for(journey: Journey, start: Size, ends: [Size]) -> List<Row> {
   require ends.all(end => start < end < journey.plan.stops.size)
@@ -16,7 +22,7 @@ pub fn rows_for(journey: Journey, start: Size, ends: [Size]) -> List<Row> {
   claim result.size == ends.size and every at, row in result { row.end == ends[at] }
   claim every row in result {
     if advice.advise(journey, start, row.end) returns advised {
-      row.choice == advised.choice and row.standing == advised.standing
+      row.choice == advised.choice and row.waiting == advised.waiting
     }
   }
 
@@ -43,5 +49,5 @@ fn without_route(journey: Journey, start: Size, end: Size) -> Row {
 
   advised = advice.advise(journey, start, end)
   obstacle = advice.obstacle(journey, start, end)
-  Row { end, choice: advised.choice, standing: advised.standing, obstacle, route: none }
+  Row { end, choice: advised.choice, waiting: advised.waiting, obstacle, route: none }
 }

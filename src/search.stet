@@ -49,7 +49,7 @@ pub fn routes(journey: Journey, start: Size) -> Map<Size, Route> {
 }
 
 pub fn halts_of(journey: Journey) -> List<Halt> {
-  claim result.size == journey.stands.size
+  claim result.size == journey.formations.size
   claim every at, halt in result {
     halt.call == journey.plan.stops[at].call and halt.spots == journey.spots(at)
   }
@@ -57,7 +57,7 @@ pub fn halts_of(journey: Journey) -> List<Halt> {
   claim every halt in result { are_in_order(halt.spots) }
   claim are_halts_of(result, journey)
 
-  List.filled_by(journey.stands.size, at => {
+  List.filled_by(journey.formations.size, at => {
     Halt { call: journey.plan.stops[at].call, spots: journey.spots(at) }
   })
 }
@@ -161,7 +161,7 @@ fn steps(exits: [Route?], halts: [Halt], _start: Size, stop: Size) -> List<Route
   // For a step, a mark is where a carriage's middle is, and the reach is how far there's time to
   // walk. Both are in half centimetres. The reach is negative if there's no time to get out and in.
   middles = halt.spots.map(spot => spot.from + spot.to)
-  reach = (halt.call.stands - seconds_to_change) * distance_per_second
+  reach = (halt.call.dwell_seconds - seconds_to_change) * distance_per_second
   stepped = best_moves(:step, stop, halt.spots, sources, marks: middles, reach: reach)
   prove every to, spot in halt.spots {
     is_best(

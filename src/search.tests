@@ -17,9 +17,9 @@ fn found(calls: [Call], trains: [List<ListedUnit>]) -> Text {
 }
 
 // The platform is beside these of the 25 m carriages, counting from 1 at the front.
-fn beside(first: Int, last: Int, stands: planner.Seconds = 0) -> Call {
+fn beside(first: Int, last: Int, dwell_seconds: planner.Seconds = 0) -> Call {
   platform = Platform { name: "1", length: u32((last - first + 1) * 2500) }
-  Call { ..call("Weert", [1], [whole(1)]), platform, front: i32((1 - first) * 2500), stands }
+  Call { ..call("Weert", [1], [whole(1)]), platform, front: i32((1 - first) * 2500), dwell_seconds }
 }
 
 fn ending(last: Call) -> Call { Call { ..last, departs: [] } }
@@ -43,9 +43,9 @@ test "a walk stays in its unit, and neither enters nor passes a closed carriage"
 test "a step takes 30 seconds and one for each metre, and half a centimetre counts" {
   var units = singles(2)
   units[1].carriages[0].length = each(2499, 2500, 2501)
-  stands: planner.Seconds = each(54, 55, 56)
-  calls = [beside(1, 1), beside(1, 3, stands), ending(beside(2, 3))]
-  fits = stands == 56 or (stands == 55 and units[1].carriages[0].length <= 2500)
+  dwell_seconds: planner.Seconds = each(54, 55, 56)
+  calls = [beside(1, 1), beside(1, 3, dwell_seconds), ending(beside(2, 3))]
+  fits = dwell_seconds == 56 or (dwell_seconds == 55 and units[1].carriages[0].length <= 2500)
   expect found(calls, [units]) == if fits { "board 1.1, step 2.1 at 1" } else { "none" }
 }
 
@@ -85,11 +85,11 @@ test "fewer steps come before fewer walks" {
 }
 
 // Unit 2 is left behind at the second call, which brings units 1 and 3 together at the third.
-fn closing_up(stands: planner.Seconds, last: Call) -> List<Call> {
+fn closing_up(dwell_seconds: planner.Seconds, last: Call) -> List<Call> {
   [
     beside(1, 1),
     Call { ..beside(1, 4, 600), departs: [part(1, 1), part(none, 1), part(2, 1)] },
-    Call { ..call("Venlo", [1, 2], [whole(1)]), stands },
+    Call { ..call("Venlo", [1, 2], [whole(1)]), dwell_seconds },
     ending(last),
   ]
 }

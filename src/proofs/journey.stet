@@ -4,7 +4,7 @@ part of journey
 
 // No carriage is ever in a train twice.
 pub proof fn is_never_repeated(journey: Journey, id: CarriageId, stop: Int) {
-  require 0 <= stop < journey.stands.size
+  require 0 <= stop < journey.formations.size
   claim journey.copies_at(id, stop) <= 1
 
   is_single_before(journey, id, stop + 1)
@@ -12,9 +12,9 @@ pub proof fn is_never_repeated(journey: Journey, id: CarriageId, stop: Int) {
 
 // So an id picks out one place along the platform.
 pub proof fn stand_apart(journey: Journey, stop: Int, spots: [Spot]) {
-  require 0 <= stop < journey.stands.size
+  require 0 <= stop < journey.formations.size
 
-  spec carriages = train.order(journey.stands[stop].arriving.flat_map(part => part))
+  spec carriages = train.order(journey.formations[stop].arriving.flat_map(part => part))
 
   require spots.size == carriages.size, every at, spot in spots { spot.carriage == carriages[at] }
 
@@ -26,7 +26,7 @@ pub proof fn stand_apart(journey: Journey, stop: Int, spots: [Spot]) {
 }
 
 pub proof fn is_carried(journey: Journey, id: CarriageId, start: Int, end: Int) {
-  require 0 <= start < end < journey.stands.size
+  require 0 <= start < end < journey.formations.size
   require journey.copies_at(id, start) > 0, journey.copies_at(id, end) > 0
   claim journey.carries(id, start, end)
   decreases end
@@ -54,13 +54,13 @@ pub proof fn follows_the_plan(journey: Journey, id: CarriageId, start: Int, end:
 }
 
 proof fn is_single_before(journey: Journey, id: CarriageId, limit: Int) {
-  require 0 <= limit <= journey.stands.size
+  require 0 <= limit <= journey.formations.size
   claim every stop in 0..limit { journey.copies_at(id, stop) <= 1 }
   decreases limit
 
   if limit > 0 {
     last = limit - 1
-    parts = journey.stands[last].arriving
+    parts = journey.formations[last].arriving
     is_single_before(journey, id, last)
     prove every at in 0..parts.size { copies(id, parts[at]) <= 1 } by {
       keeps_its_copies(journey, id, last, at)
@@ -102,7 +102,7 @@ proof fn skips_no_stop(
   one = journey.plan.stops[first].sources[early]
   other = journey.plan.stops[last].sources[late]
   if one is some(a) and other is some(b) and a.stop == b.stop {
-    two_parts_fit(id, journey.stands[a.stop].departing, a.departure, b.departure)
+    two_parts_fit(id, journey.formations[a.stop].departing, a.departure, b.departure)
   } else if one is some(a) and not (other is some(b) and b.stop > a.stop) {
     skips_no_stop(journey, id, a.stop, part_with(journey, id, a.stop), last, late)
   } else if other is some(b) and b.stop < first {
@@ -128,38 +128,38 @@ proof fn origins_differ(linked: Plan, first: Int, early: Int, last: Int, late: I
 
 // An arrival has the carriage as often as the start or the departure that it comes from.
 proof fn keeps_its_copies(journey: Journey, id: CarriageId, stop: Int, at: Int) {
-  require 0 <= stop < journey.stands.size, 0 <= at < journey.stands[stop].arriving.size
+  require 0 <= stop < journey.formations.size, 0 <= at < journey.formations[stop].arriving.size
 
-  spec count = copies(id, journey.stands[stop].arriving[at])
-  claim journey.plan.stops[stop].sources.size == journey.stands[stop].arriving.size
-  claim journey.plan.stops[stop].call.arrives.size == journey.stands[stop].arriving.size
+  spec count = copies(id, journey.formations[stop].arriving[at])
+  claim journey.plan.stops[stop].sources.size == journey.formations[stop].arriving.size
+  claim journey.plan.stops[stop].call.arrives.size == journey.formations[stop].arriving.size
   claim match journey.plan.stops[stop].sources[at] {
     none => journey.composition.starts.get(journey.plan.stops[stop].call.arrives[at].train)
         is some(units)
       and count == copies(id, units) <= 1
     some(source) => source.stop < stop
-      and source.departure < journey.stands[source.stop].departing.size
-      and count == copies(id, journey.stands[source.stop].departing[source.departure])
+      and source.departure < journey.formations[source.stop].departing.size
+      and count == copies(id, journey.formations[source.stop].departing[source.departure])
       and count
-        <= copies(id, journey.stands[source.stop].departing.flat_map(part => part))
+        <= copies(id, journey.formations[source.stop].departing.flat_map(part => part))
         == journey.copies_at(id, source.stop)
   }
 
   // Each id is in the composition at most once, which is where the bound comes from.
   prove composition.is_unique(id, journey.composition.starts)
   if journey.plan.stops[stop].sources[at] is some(source) {
-    copies_add_up(id, journey.stands[source.stop].departing)
+    copies_add_up(id, journey.formations[source.stop].departing)
   }
 }
 
 // Which of a stop's arrivals has the carriage, if any does.
 spec fn part_with(journey: Journey, id: CarriageId, stop: Int) -> Int {
-  require 0 <= stop < journey.stands.size
+  require 0 <= stop < journey.formations.size
   claim if journey.copies_at(id, stop) > 0 { journey.arrives_in(id, stop, result) } by {
-    copies_add_up(id, journey.stands[stop].arriving)
+    copies_add_up(id, journey.formations[stop].arriving)
   }
 
-  journey.stands[stop].arriving.find_where(part => copies(id, part) > 0) else 0
+  journey.formations[stop].arriving.find_where(part => copies(id, part) > 0) else 0
 }
 
 proof fn two_parts_fit(id: CarriageId, parts: [List<Unit>], one: Int, other: Int) {

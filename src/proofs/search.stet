@@ -124,7 +124,7 @@ proof fn steps_are_best(
   spec halt = halts[stop]
 
   require 0 <= to < halt.spots.size
-  require reach == (halt.call.stands - seconds_to_change) * distance_per_second
+  require reach == (halt.call.dwell_seconds - seconds_to_change) * distance_per_second
   require sources.size == middles.size == halt.spots.size
   require every at, spot in halt.spots { middles[at] == middle(spot) }
   require every at, exit in exits {
@@ -289,7 +289,7 @@ proof fn straight_is_best(found: Route?, halts: [Halt], start: Size, end: Size) 
 }
 
 spec fn are_halts_of(halts: [Halt], journey: Journey) -> Bool {
-  halts.size == journey.stands.size and every at, halt in halts {
+  halts.size == journey.formations.size and every at, halt in halts {
     every spot in halt.spots { journey.copies_at(spot.carriage.id, at) > 0 }
   }
 }

@@ -1,5 +1,5 @@
 // The answer to `--to`: a sentence or a route for each destination that's asked for.
-import ../advice { Standing }
+import ../advice { WaitingZones }
 import ../journey { Journey }
 import ../plan { Plan }
 import ../row { Row, rows_for }
@@ -17,26 +17,26 @@ fn answer(row: Row, plan: Plan) -> Text {
 
   instruction = if row.choice is :no_carriage {
     "don't board: {why_no_carriage(row.obstacle)}"
-  } else if row.standing.zones.is_empty() {
+  } else if row.waiting.zones.is_empty() {
     "board {what_to_board(row)}"
-  } else if row.standing.is_shared {
+  } else if row.waiting.is_shared {
     // The zone alone could send the passenger into a wrong carriage.
-    "stand in {zone_words(row.standing)}, but a wrong carriage stops there too, "
+    "stand in {zone_words(row.waiting)}, but a wrong carriage stops there too, "
       + "so board only {what_to_board(row)}"
   } else if warns_of_short_platform(row) {
     // The zone is safe to board from, but a seat further along the unit may not be.
-    "stand in {zone_words(row.standing)}, and keep to {what_to_board(row)}"
+    "stand in {zone_words(row.waiting)}, and keep to {what_to_board(row)}"
   } else {
-    "stand in {zone_words(row.standing)}"
+    "stand in {zone_words(row.waiting)}"
   }
 
   lines(["For {name_and_time(plan.stops[row.end].call)}, {instruction}."])
 }
 
-fn zone_words(standing: Standing) -> Text {
-  require not standing.zones.is_empty()
+fn zone_words(waiting: WaitingZones) -> Text {
+  require not waiting.zones.is_empty()
 
-  letters: List<Text> = standing.zones.map(zone => zone.letter)
+  letters: List<Text> = waiting.zones.map(zone => zone.letter)
   last = letters.size - 1
   if last == 0 { return "zone {letters[0]}" }
   "zone {letters[..last].join(", ")} or {letters[last]}"

@@ -43,7 +43,7 @@ test "in brief, a shared zone comes with a warning and the carriages to board" {
 
 test "in brief, a name can't control the terminal or add a line" {
   var calls = northbound()
-  calls[2].stands = 180
+  calls[2].dwell_seconds = 180
   for edit each in calls { each.name += "\u{1b}[2J\nforged" }
   text = briefly(calls, [[unit(40, 2)], [unit(50, 4)]], 0, [5, 6])
   expect text.contains("step out") and text.contains("stand in zone A.")

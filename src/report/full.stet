@@ -1,6 +1,6 @@
 // The full advice: a diagram, what each unit does, a row for every destination, and any routes.
 import unicode
-import ../advice { Standing }
+import ../advice { WaitingZones }
 import ../choice { by_unit }
 import ../diagram
 import ../journey { Journey, last_stops }
@@ -19,11 +19,11 @@ pub fn with_positions(journey: Journey, train: u32, start: Size) -> Text {
   var cells: List<List<Text>> = [["To", "Time", "Zone", "Board"]]
   for row in rows {
     call = plan.stops[row.end].call
-    cells.push([call.name, call.time, zone_letters(row.standing), what_to_board(row)])
+    cells.push([call.name, call.time, zone_letters(row.waiting), what_to_board(row)])
   }
 
   var legend = List<Text>()
-  if rows.any(row => row.standing.is_shared) {
+  if rows.any(row => row.waiting.is_shared) {
     legend.push("* A wrong carriage stops in this zone too, so check the numbers as you board.")
   }
 
@@ -59,9 +59,9 @@ fn warning(unit: u32, row: Row) -> Text {
   }
 }
 
-fn zone_letters(standing: Standing) -> Text {
-  if standing.zones.is_empty() { return "-" }
-  standing.zones
-    .map(zone => if standing.is_shared { "{zone.letter}*" } else { zone.letter })
+fn zone_letters(waiting: WaitingZones) -> Text {
+  if waiting.zones.is_empty() { return "-" }
+  waiting.zones
+    .map(zone => if waiting.is_shared { "{zone.letter}*" } else { zone.letter })
     .join(" ")
 }

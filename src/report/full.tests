@@ -148,7 +148,7 @@ test "a station's name can't control the terminal or add a line" {
 
 test "a name in a route can't control the terminal or add a line" {
   var calls = northbound()
-  calls[2] = Call { ..calls[2], name: "Go\u{1b}[2J\nforged", stands: 180 }
+  calls[2] = Call { ..calls[2], name: "Go\u{1b}[2J\nforged", dwell_seconds: 180 }
   calls[5].name = "Le\u{1b}[2J\nforged"
   text = reported(calls, [[unit(40, 2)], [unit(50, 4)]], 0)
   expect text.contains("step out") and not text.contains("\u{1b}") and not text.contains("\nforged")

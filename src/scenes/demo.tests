@@ -23,8 +23,8 @@ pub fn with_field(answer: Str, field: Str, beside: Str) -> Text {
   changed(answer, beside, "{field}, {beside}")
 }
 
-// The train stands for this many seconds. With none at Zwolle, the field is left out.
-pub fn demo_standing(gouda: Int, zwolle: Int?) -> Text {
+// The seconds that the train stands at each. With none at Zwolle, the field is left out.
+pub fn demo_with_dwell(gouda: Int, zwolle: Int?) -> Text {
   at_zwolle = if zwolle is some(seconds) { "\"stands_s\": {seconds}," } else { "" }
   planned = changed(demo_plan(), `"stands_s": 300,`, at_zwolle)
   changed(planned, `"stands_s": 180`, "\"stands_s\": {gouda}")

@@ -3,7 +3,7 @@ import server/scenarios { CommandResult, Peers }
 import ../main { with_services }
 import ../planner { Call }
 import ../samples { composition_json, part, plain_call, plan_json, unit }
-import ./demo { changed, demo_plan, demo_standing }
+import ./demo { changed, demo_plan, demo_with_dwell }
 import ./fakes { FakeServices, ask }
 import ./outcomes { advice_in }
 
@@ -59,7 +59,7 @@ test "from Rotterdam, the demo has me step into the other unit at Gouda" {
 
     """
   with_services(() => {
-    expect ask("545 RTD", each(demo_plan(), demo_standing(86_400, 300)))
+    expect ask("545 RTD", each(demo_plan(), demo_with_dwell(86_400, 300)))
       == rotterdam_with([to_meppel, to_leeuwarden])
   })
 }
@@ -81,8 +81,8 @@ test "if there's only time for the shortest step, I walk the rest, and with less
 
     """
   with_services(() => {
-    expect ask("545 RTD", demo_standing(57, none)) == rotterdam_with([to_meppel, to_leeuwarden])
-    expect ask("545 RTD", demo_standing(56, none))
+    expect ask("545 RTD", demo_with_dwell(57, none)) == rotterdam_with([to_meppel, to_leeuwarden])
+    expect ask("545 RTD", demo_with_dwell(56, none))
       == CommandResult { exit_code: 0, stdout: rotterdam_without_routes }
   })
 }
@@ -95,7 +95,7 @@ test "a later step is chosen if it saves a walk" {
 
     """
   with_services(() => {
-    expect ask("545 RTD", demo_standing(57, 300)) == rotterdam_with([to_meppel, to_leeuwarden])
+    expect ask("545 RTD", demo_with_dwell(57, 300)) == rotterdam_with([to_meppel, to_leeuwarden])
   })
 }
 
@@ -140,7 +140,7 @@ test "I'm told to walk through my unit, unless a closed carriage is in the way" 
 }
 
 test "I'm told to step round a closed carriage, if the doors are open for long enough" {
-  halt = Call { ..plain_call("M", "10:10", 10_000), stands: 80 }
+  halt = Call { ..plain_call("M", "10:10", 10_000), dwell_seconds: 80 }
   with_services(() => {
     printed = from_a_to_b([halt], is_second_closed: true)
     expect printed.contains(must_move) and printed.ends_with("""
@@ -151,7 +151,7 @@ test "I'm told to step round a closed carriage, if the doors are open for long e
         At M 10:10, step out and board unit 41 carriage 3.
 
       """)
-    expect has_no_route_to_b(from_a_to_b([Call { ..halt, stands: 79 }], true))
+    expect has_no_route_to_b(from_a_to_b([Call { ..halt, dwell_seconds: 79 }], true))
     expect has_no_route_to_b(from_a_to_b([Call { ..halt, doors_open: false }], true))
     expect from_a_to_b([halt], is_second_closed: false).ends_with(walk_to_b)
   })
@@ -159,7 +159,7 @@ test "I'm told to step round a closed carriage, if the doors are open for long e
 
 test "a stop that's two steps away has a route, and one that's three away has none" {
   calls = List.filled_by(5, at => {
-    base = Call { ..plain_call("ABCDE"[at..at + 1], "10:{at}0", 10_000), stands: 120 }
+    base = Call { ..plain_call("ABCDE"[at..at + 1], "10:{at}0", 10_000), dwell_seconds: 120 }
     (front, rear) = (planner.Arrival { train: u32(at) }, planner.Arrival { train: u32(at + 1) })
     match at {
       0 => base
@@ -205,7 +205,7 @@ test "a route to my stop is headed with that stop alone" {
 
 test "with no carriage and no route to my stop, I'm told not to board, and why" {
   with_services(() => {
-    expect ask("545 RTD --to Leeuwarden", demo_standing(56, none))
+    expect ask("545 RTD --to Leeuwarden", demo_with_dwell(56, none))
       == at_rotterdam("For Leeuwarden 12:46, don't board: no carriage from here goes there.")
   })
 }
@@ -213,7 +213,7 @@ test "with no carriage and no route to my stop, I'm told not to board, and why" 
 test "a walk names the step or the stop that it comes before" {
   calls: List<Call> = [
     plain_call("A", "10:00", 2500),
-    Call { ..plain_call("M", "10:10", 5000), front: -2500, stands: 55 },
+    Call { ..plain_call("M", "10:10", 5000), front: -2500, dwell_seconds: 55 },
     Call { ..plain_call("B", "10:20", 2500), front: -7500, departs: [] },
   ]
   composed = composition_json([[unit(41, 2), unit(42, 2)]])
