@@ -42,7 +42,5 @@
 - If the planner is down at a reread, or its answer is unusable, its last plan is told without
   positions. If it has withdrawn the plan, there's no advice.
 - A refusal (exit 1) rests on the plan alone, so it doesn't say why a composition was unusable.
-- The two JSON formats are the program's own, so a real feed needs an adapter.
-- An optional list may be null, and a whole number may be written as 7.0.
 - Of several unknown fields in an answer, one is named, by its first 100 bytes.
 - Control characters in a name from a service are printed as U+FFFD.

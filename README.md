@@ -1,14 +1,16 @@
 # Which Carriage Goes Where
-A command that tells you where to stand for a train that splits, couples or reverses on its way. It
-joins a stopping plan from one service to the train's units from another, and prints a diagram and
-advice for every destination. If no carriage goes straight there, it tells you how to move along
-the train.
+Some trains divide on their way, so boarding the wrong end takes you to the wrong town. This command
+tells you where to stand for a train that splits, couples or reverses. It joins the train's stopping plan
+from one service to its composition, which is its units in order, from another. Then it prints a diagram,
+and advice for every destination. If no carriage goes straight there, it tells you how to move along the
+train.
 
 ## Running it
     which-carriage TRAIN STATION [--at HH:MM] [--to DESTINATION]
 
-STATION is a code or a full name, and `--at` chooses a call if the train leaves there twice.
-`PLANS_URL` and `COMPOSITIONS_URL` say where the services are. To try it on the made-up train in demo/:
+TRAIN is the train's number. STATION is where you board, by its code or its full name, and `--at`
+chooses a call if the train leaves there twice. `PLANS_URL` and `COMPOSITIONS_URL` say where the services
+are. These commands build the program as tmp/main, and try it on the made-up train in demo/:
 
     stet build
     timeout 60 python3 -m http.server 8545 --bind 127.0.0.1 --directory demo 2>/dev/null &
@@ -38,30 +40,6 @@ It prints this. An arrow points the way that its unit will leave, and a dotted u
     Leeuwarden           12:46  D E      unit 4240
     Assen                12:25  B        unit 4011
     Groningen            12:42  B        unit 4011
-
-If the table offers no carriage of a unit for the call that its line names, the line is:
-
-    Unit 4011 runs as far as Groningen, but don't board it for that stop.
-
-But if the route to that call begins in the unit, it's:
-
-    Unit 41 runs as far as B, but you must move on the way for that stop.
-
-If the services disagree, both are read again after a second, up to three reads in all. If they still
-do, or there's no usable composition, the advice has no positions, and says why. It counts as a
-disagreement too if either service gave a newer revision than the plan's at an earlier read.
-
-Without positions, a row says where the train divides on the way. If that's at several calls, it names
-the first and the last, as in `ask which part goes there: the train divides at B and again at C`.
-
-| Exit code | Meaning |
-|-|-|
-| 0 | Advice with positions |
-| 1 | No such train, it can't be boarded there, or none of its stops from there is called DESTINATION |
-| 2 | A wrong argument or setting |
-| 3 | No usable plan |
-| 4 | Advice without positions |
-| 5 | The output couldn't be written |
 
 ## Just your stop
 `--to` names your stop by its code or its full name. `tmp/main 545 Gouda --to Leeuwarden` prints this.
@@ -135,12 +113,43 @@ the steps that come first in the plan, and then the lowest unit and carriage num
 names them. Its zones only say where a carriage's middle is, so check the numbers. Advice without
 positions has no routes.
 
+## When a unit is no good for its last stop
+If the table offers no carriage of a unit for the call that its line names, the line is:
+
+    Unit 4011 runs as far as Groningen, but don't board it for that stop.
+
+But if the route to that call begins in the unit, it's:
+
+    Unit 41 runs as far as B, but you must move on the way for that stop.
+
+## When there are no positions
+If the services disagree, both are read again after a second, up to three reads in all. If they still
+do, or there's no usable composition, the advice has no positions, and says why. It counts as a
+disagreement too if either service gave a newer revision than the plan's at an earlier read.
+
+Without positions, a row says where the train divides on the way. If that's at several calls, it names
+the first and the last, as in `ask which part goes there: the train divides at B and again at C`.
+
+## Exit codes
+| Exit code | Meaning |
+|-|-|
+| 0 | Advice with positions |
+| 1 | No such train, it can't be boarded there, or none of its stops from there is called DESTINATION |
+| 2 | A wrong argument or setting |
+| 3 | No usable plan |
+| 4 | Advice without positions |
+| 5 | The output couldn't be written |
+
 ## What the services send
-demo/ has an example of each answer. Both have the `train` that was asked for and a whole-number
-`revision`, and an unknown train is a 404. Positions are in centimetres from the platform's start.
+The two JSON formats are the program's own, so a real feed needs an adapter. demo/ has an example of each
+answer. Both have the `train` that was asked for and a whole-number `revision`, and an unknown train is
+a 404. Lengths are in centimetres, and so are positions, from the platform's start. They're taken on trust,
+so metres given for centimetres aren't noticed.
 
 An answer is unusable if it has a field that isn't listed here for that place, at any depth, and
 standard error names the field. Capitals count. So an adapter must drop whatever else its feed carries.
+`stands_s` and the true-or-false fields may be left out, but can't be null. An optional list may be null,
+and a whole number may be written as 7.0.
 
 `GET $PLANS_URL/plans/TRAIN` has the `calls` of that train and of all that join or leave it, with each
 train's calls in order. At a call, the parts are coupled, the doors open, and then the parts are split.
@@ -149,7 +158,7 @@ A plan is unusable if no part arrives or departs under the number that was asked
 | A call's field | Meaning |
 |-|-|
 | `station`, `name`, `time` | The station's code and name, and the time as HH:MM |
-| `platform` | Its `name`, `length_cm` and any `zones`, in order, each with a `letter`, `from_cm` and `to_cm` |
+| `platform` | Its `name`, `length_cm` and any `zones`, in order, each with a `letter`, `from_cm` and `to_cm`. A letter is one capital, from A to Z |
 | `front_cm`, `facing` | Where the train's front stops, and whether it points to the platform's `start` or `end` |
 | `doors_open` | False if nobody can get on or off. True by default |
 | `stands_s` | How long the train stands, in whole seconds from 0 to 86,400. It's 0 by default |
@@ -166,6 +175,7 @@ and `closed` if passengers can't use it. Both lists go from front to rear.
   forward through midnight: 23:50 to 00:10 is 20 minutes, and 10:00 to 09:59 is nearly a day. Otherwise
   standard error names the train and both calls. Different trains' calls may be listed out of time order.
 - A composition has 500 carriages at most, counted over all of its trains, closed ones included.
+- A unit's number is 4,294,967,295 at most.
 - A station's code, a station's name and a platform's name each have 200 bytes of UTF-8 at most.
 
 An answer beyond a limit is unusable, and standard error gives the limit that it broke. Nothing is cut
