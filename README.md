@@ -141,10 +141,10 @@ the first and the last, as in `ask which part goes there: the train divides at B
 | 5 | The output couldn't be written |
 
 ## What the services send
-The two JSON formats are the program's own, so a real feed needs an adapter. demo/ has an example of each
-answer. Both have the `train` that was asked for and a whole-number `revision`, and an unknown train is
-a 404. Lengths are in centimetres, and so are positions, from the platform's start. They're taken on trust,
-so metres given for centimetres aren't noticed.
+The two JSON formats are the program's own, so a real feed needs an adapter. demo/ has an example of
+each answer. Both have the `train` that was asked for and a whole-number `revision`, and an unknown
+train is a 404. Lengths are in centimetres, and so are positions, from the platform's start. They're
+taken on trust, so metres given for centimetres aren't noticed.
 
 An answer is unusable if it has a field that isn't listed here for that place, at any depth, and
 standard error names the field. Capitals count. So an adapter must drop whatever else its feed carries.
@@ -185,90 +185,54 @@ If a train leaves one station twice in the same minute, `--at` can't choose betw
 advice is for the first.
 
 ## What's proved and what's tested
-These rules are **proved,** for every plan and composition that's accepted.
+`stet prove` checks the proofs, and `stet test --scripts` runs the tests.
 
-What the services said:
-- A plan keeps the service's revision and calls. Each departure under a train number leads to exactly one
-  arrival, the next under that number. A train only starts at a call if no earlier call has its number.
-- Each departure arrives within the next 12 hours. Reading HH:MM as a minute of the day is only tested,
-  for every minute.
-- A plan that's taken from the planner has a call for the train that was asked for.
-- A composition keeps the service's revision and trains, the order of their units and carriages, and
-  each carriage's number, length and whether it's closed. No two carriages have the same unit and number.
-- Positions only come from a plan and a composition of the same revision, whose unit counts match at
-  every split.
-- If either service gave a usable answer with a newer revision than the plan that's used, the run counts
-  as a disagreement.
+**Working out the advice is proved,** for every plan and composition that's accepted.
+- **What the services said** is kept as it was read, and no two carriages have the same unit and number.
+  The plan has a call for your train. Each departure under a train number leads to exactly one arrival,
+  the next under that number, within 12 hours. A train only starts where no earlier call has its number.
+- **Positions** only come from a plan and a composition of the same revision, whose unit counts match at
+  every split. A usable answer that's newer than the plan that's used makes the run a disagreement.
+- **Each part of a train** arrives with the units that it set out with, exactly reversed just when the
+  plan says so. A split or a coupling loses, repeats and shuffles no carriage. The carriages stand end
+  to end behind the front, and the diagram's scale keeps different positions apart and in order.
+- **You board** at a call with the train, station and time that you asked for, where the doors open and
+  a part goes on. If there's such a call, you're only refused when there's another at a different time.
+- **The destinations** are just the calls that the plan leads on to, which include all that a carriage
+  gets to. The first and the last split on the way to each are found, if it has any. A unit "runs as far
+  as" the last one that it calls at with the doors open. `--to` picks just those that match, in the
+  table's order, with the same carriages, zones and route as in the full advice.
+- **A carriage is recommended** just if it's open, and is wholly beside the platform with the doors open
+  both here and at the destination. If you stay in it, it takes you there. You're offered just those
+  carriages, and a unit counts as offered just if it has one.
+- **The zones** named are those that have the middle of a recommended carriage, and no part of a wrong
+  one. If there are none, every zone that has such a middle is named, with a `*`.
+- **You get a route** just when no carriage goes straight there and some route does. It follows the
+  rules under Routes, and is the best by their order, where two walks in a row count as one. Each move
+  starts where the last one ended, and the train takes you on to the next step or the destination.
 
-Where the carriages are:
-- A reversal exactly reverses the carriages. A split or a coupling loses, repeats and shuffles none.
-- Each part of a train arrives with the units that it started or departed with, turned round exactly
-  when the plan says so. The carriages stand end to end behind the front.
-- The diagram's scale keeps positions along the platform in order, and never puts two different ones in
-  the same column.
+The proofs don't say that a sound answer is accepted, or that the program can't panic or run out of
+memory. "First", "next" and "last" go by the plan's order of calls. So calls that are out of order aren't
+noticed if they're in the same minute, or if each still comes within 12 hours of the one before.
 
-Which stops you're told about:
-- You board at a call with the train, station and time that you asked for, where the doors open and a
-  part goes on. If there's such a call, you're only refused when there's another at a different time.
-- The destinations are just the calls that the plan leads on to. They include all that a carriage gets to.
-- `--to` picks every destination that matches, and no other, in the table's order. Each has the same
-  carriages, zones and route as in the full advice.
-- A unit "runs as far as" the last destination that it calls at with the doors open.
-- For advice without positions, the first and the last split on the way to each destination are found,
-  and none only if there's none.
+**Every run checks** that each answer is for your train, is within the limits and has no unknown field,
+and that the plan has a call for that train. Each train must depart and arrive by turns and within 12
+hours, and a split must give each part's size. No train, unit or carriage may be listed twice, no train
+or unit may be empty, lengths must be above zero, and zones must be in order and on their platform. An
+answer that fails isn't used.
 
-What to board:
-- A carriage is recommended if, and only if, it's in the train both here and at the destination, isn't
-  closed, and is wholly beside the platform at both, with the doors open.
-- If you stay in a recommended carriage, it takes you to the destination.
-- Whether you're offered any carriage, whole units or numbered carriages, that covers every recommended
-  carriage and no other. A unit counts as offered just if it has a recommended carriage.
-- The zones named are those that have the middle of a recommended carriage, and no part of a wrong one.
-  If there are none, every zone that has such a middle is named, with a `*`.
-
-Routes:
-- A route begins in a carriage that you can board here, and ends in one that you can leave at the
-  destination. Each move follows the rules under Routes, and starts where the last one ended. The train
-  takes you from each move to the next step, or to the destination.
-- You get a route just when no carriage goes straight there and some route does. It's the best by the
-  order under Routes, where two walks in a row count as one.
-
-**Where the proofs stop.**
-- They cover working out the advice. Reading the JSON, matching a station's code or name, passing your
-  arguments and the results from one stage to the next, and the words and drawing are only tested.
-- "First", "next" and "last" go by the plan's order of calls, and only the 12-hour limit checks that
-  against the times. So calls that are out of order aren't noticed if they're in the same minute, or if
-  each still comes within 12 hours of the one before.
-- They don't say that a sound plan or composition is accepted, or that the program can't panic or run
-  out of memory.
-
-**Checked on every run,** as the answers are read: that each is for the train that was asked for, is
-within the limits and has no unknown field, that the plan has a call for that train, that each train
-departs and arrives by turns and within 12 hours, that no train, unit or carriage is listed twice, that
-zones are in order and on their platform, that no train or unit is empty, that every length is above
-zero, and that a split gives each part's size. An answer that fails isn't used.
-
-**Only tested:**
-- The printed text, including the reason for having no carriage and "(short platform)". On generated
-  journeys, each report is read back and compared with a separate model railway. That couples up to
-  four trains at a call, and divides one into up to four.
-- That a unit's line warns just when the row that it names offers none of the unit. The printed line is
-  compared with the printed row.
-- The words, zones and blocks of the routes, and the rows and the units' lines that point to them.
-  They're compared with those of a passenger who tries every route on the model railway.
-- The answers to `--to`. Each is compared with the printed row or block of the full advice. On the model
-  railway, whoever stands or boards as its sentence says can't get into a wrong carriage. It warns of a
-  short platform just when the row does.
-- That a row without positions names its first and last split. On the model railway, whoever waits until
-  the first to ask is still in the right train.
-- That a refused `--to` lists every destination, on generated journeys and at the limits.
-- That a run at the limits takes under 10 seconds. The slowest that were tried take about one.
-- The drawing. It's read back too, to check that each carriage is above the zones that it stands in,
-  and below its unit's number and an arrow that points the right way.
-- That sound plans and compositions are accepted, right up to each limit, and that services which agree
-  do get positions.
-- When it rereads, the exit codes, that advice without positions names no carriage and says why, and
-  that a refusal tells of a disagreement. The whole command is run against fake services that lag, fall
-  back and fail.
-- Reading the JSON, and matching a station's code or name. To check that unknown fields are refused,
-  generated ones are added to each object of both answers in turn.
+**The rest is only tested.**
+- The reports and their drawings are read back on generated journeys, and compared with a separate model
+  railway, which couples up to four trains at a call and divides one into up to four. That covers the
+  reasons and warnings, the units' lines, the splits that are named, the list in a refused `--to`, and
+  each carriage's zones and arrow. Routes are compared with those of a passenger who tries every one.
+- Each answer to `--to` is compared with the full advice, short platforms included. On the model
+  railway, whoever does as it says can't get into a wrong carriage, and whoever waits to ask until the
+  first split that a row names is still in the right train.
+- The whole command is run against fake services that agree, lag, fall back and fail. That tests the
+  rereads, the exit codes, what's said of a disagreement, when positions are given, and passing your
+  arguments and the results from one stage to the next.
+- Tests cover matching a station's code or name, reading HH:MM for every minute of the day, and reading
+  the JSON, with unknown fields added to each object in turn. Sound answers are accepted right up to
+  each limit, and there a refused `--to` still lists every stop, and a run takes under 10 seconds. The
+  slowest that were tried take about one.
